@@ -1,0 +1,37 @@
+fn written(shared: Size, ending: [u8]) -> List<u8> {
+  var out = List<u8>()
+  write(edit out, shared, ending)
+  out
+}
+
+test "the format, worked by hand" {
+  expect written(0, "") == [0, 0]
+  expect written(3, "ab") == [3, 2, 'a', 'b']
+  expect written(300, "z") == [0xac, 0x02, 1, 'z']
+}
+
+test "a record reads back, whatever is around it" (
+  before: List<u8>,
+  shared: Size,
+  ending: List<u8>,
+  after: List<u8>,
+) {
+  record = written(shared, ending)
+  records = before + record + after
+  expect read(records, before.size) == Record { shared, ending, end: before.size + record.size }
+  expect record.size == stored_size(shared, ending.size)
+}
+
+test "the sizes at which a varint grows" {
+  shared = each(0, 127, 128, 16_383, 16_384, 1 << 56)
+  ending = List.filled(each(0, 127, 128, 16_383, 16_384), u8(0xff))
+  record = written(shared, ending)
+  expect record.size == stored_size(shared, ending.size)
+  expect read(record, 0) == Record { shared, ending, end: record.size }
+}
+
+test "a record replaces all but the shared bytes" {
+  var entry = copy "carpet".bytes
+  Record { shared: 3, ending: "d", end: 0 }.apply(edit entry)
+  expect entry == "card".bytes
+}
