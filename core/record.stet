@@ -28,16 +28,12 @@ pub fn write(edit out: List<u8>, shared: Size, ending: [u8]) {
   out.extend(ending)
 }
 
-// Reads the record that `write` put at `start`.
-pub fn read(records: [u8], start: Size) -> Record {
+// Reads the record at `start`, or returns none if there isn't a whole one.
+pub fn read(records: [u8], start: Size) -> Record? {
   var at: Int = start
-  shared = read_size(records, edit at)
-  ending_size = read_size(records, edit at)
-  Record { shared, ending: records[at..at + ending_size], end: at + ending_size }
-}
-
-fn read_size(records: [u8], edit at: Int) -> Size {
-  Size(leb128.read(records, edit at) else panic("a record starts with two varints"))
+  shared = try Size.of(try leb128.read(records, edit at))
+  ending_size = try Size.of(try leb128.read(records, edit at))
+  Record { shared, ending: try records.slice(at, at + ending_size), end: at + ending_size }
 }
 
 // Turns the entry before this record into the record's own.

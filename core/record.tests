@@ -30,6 +30,10 @@ test "the sizes at which a varint grows" {
   expect read(record, 0) == Record { shared, ending, end: record.size }
 }
 
+test "a record that's cut short isn't read" {
+  expect read(written(300, "ab")[..each(0..5)], 0) is none
+}
+
 test "a record replaces all but the shared bytes" {
   var entry = copy "carpet".bytes
   Record { shared: 3, ending: "d", end: 0 }.apply(edit entry)

@@ -1,0 +1,103 @@
+// The list itself, for entries that are plain bytes.
+
+import ./placement { RecordSizes }
+import ./record { Record }
+
+// The memory that a Restart takes.
+const restart_size = 16
+
+// An entry that's written in full, and where its record starts.
+type Restart { index: Size, offset: Size }
+
+pub type ByteList {
+  // The number of entries.
+  pub readonly size: Size,
+  // One record for each entry, in order.
+  records: List<u8>,
+  restarts: List<Restart>,
+}
+
+// An entry takes more work than the limit even when it's written in full. `index` is the first of
+// the longest entries, and `needed` is the lowest limit that the list can be built with.
+pub data LimitTooLow { index: Size, needed: Size }
+
+LimitTooLow is Shown {
+  fn text(self) -> LogLine { "entry {@index} needs a work limit of at least {@needed}" }
+}
+
+// Builds the smallest list in which no lookup goes through more than `work_limit` stored bytes.
+pub fn ByteList.new(entries: [[u8]], work_limit: Size) -> ByteList fails LimitTooLow {
+  sizes = List.filled_by(entries.size, index => record_sizes(entries, index))
+  if sizes.find_max_by(size => size.full) is some(index) and sizes[index].full > work_limit {
+    fail LimitTooLow { index, needed: sizes[index].full }
+  }
+
+  is_restart = placement.choose_restarts(sizes, work_limit, restart_size)
+  var records = List<u8>(), restarts = List<Restart>()
+  for index, entry in entries {
+    if is_restart[index] { restarts.push(Restart { index, offset: records.size }) }
+    shared = if is_restart[index] { 0 } else { shared_size(entries, index) }
+    record.write(edit records, shared, entry[shared..])
+  }
+
+  records.shrink_to_fit()
+  restarts.shrink_to_fit()
+  ByteList { size: entries.size, records, restarts }
+}
+
+// How many bytes an entry has in common with the start of the one before it.
+fn shared_size(entries: [[u8]], index: Size) -> Size {
+  if index == 0 { 0 } else { entries[index].common_prefix(entries[index - 1]).size }
+}
+
+fn record_sizes(entries: [[u8]], index: Size) -> RecordSizes {
+  size = entries[index].size
+  shared = shared_size(entries, index)
+  RecordSizes {
+    full: record.stored_size(0, size),
+    change: record.stored_size(shared, size - shared),
+  }
+}
+
+// Returns the entry at an index, or none if there isn't one.
+pub fn ByteList.get(self, index: Int) -> List<u8>? {
+  if not (0 <= index < @size) { return none }
+  var entry = List<u8>()
+  _ = @decode(index, edit entry)
+  entry
+}
+
+// Puts the entry at an index in `entry`, and returns where its record ends.
+fn ByteList.decode(self, index: Size, edit entry: List<u8>) -> Size {
+  restart = @restart_for(index)
+  var offset = restart.offset
+  for _ in restart.index..=index {
+    next = @record_at(offset)
+    next.apply(edit entry)
+    offset = next.end
+  }
+
+  offset
+}
+
+fn ByteList.record_at(self, offset: Size) -> Record {
+  record.read(@records, offset) else panic("every entry has a record")
+}
+
+// The last restart point that's at or before an index.
+fn ByteList.restart_for(self, index: Size) -> Restart {
+  @restarts[@restarts.partition_point(restart => restart.index <= index) - 1]
+}
+
+// The number of stored bytes that `get` goes through for an index, or none if it has no entry.
+pub fn ByteList.lookup_work(self, index: Int) -> Size? {
+  if not (0 <= index < @size) { return none }
+  var entry = List<u8>()
+  @decode(index, edit entry) - @restart_for(index).offset
+}
+
+// The indexes of the entries that lookups start from.
+pub fn ByteList.restart_points(self) -> List<Size> { @restarts.map(restart => restart.index) }
+
+// The bytes of memory that the list holds.
+pub fn ByteList.stored_size(self) -> Int { @records.size + restart_size * @restarts.size }

@@ -1,0 +1,65 @@
+import ./model { Pieces }
+
+type FewEntries = List<Pieces> where it.size <= 8
+
+fn slices(entries: [List<u8>]) -> List<[u8]> { entries.map(entry => entry[..]) }
+
+test "an empty list has no entries, and takes no room" {
+  list = ByteList.new([], 0)
+  expect list.size == 0 and list.stored_size() == 0 and list.get(0) is none
+}
+
+test "a small list, worked by hand" {
+  list = ByteList.new(["car", "card", "card", "", "cat"], 10)
+  expect list.records == concat([[0, 3], "car", [3, 1], "d", [4, 0], [0, 0], [0, 3], "cat"])
+  expect list.restart_points() == [0, 3]
+  expect list.stored_size() == 17 + 2 * 16
+  expect list.lookup_work(2) == 10 and list.lookup_work(4) == 7
+}
+
+test "there's nothing outside the list" {
+  list = ByteList.new(["a", "b"], 10)
+  index = each(Int.min_value(), -1, 2, Int.max_value())
+  expect list.get(index) is none and list.lookup_work(index) is none
+}
+
+test "a limit that's too low is refused, with the one that would do" {
+  expect ByteList.new(["abc", "abcde", "vwxyz"], 4) fails LimitTooLow { index: 1, needed: 7 }
+  expect ByteList.new([""], 1) fails LimitTooLow { index: 0, needed: 2 }
+  expect "{LimitTooLow { index: 1, needed: 7 }}" == "entry 1 needs a work limit of at least 7"
+}
+
+test "the highest limit needs one restart point" {
+  expect ByteList.new(["a", "b", "", "c"], 1 << 56).restart_points() == [0]
+}
+
+test "every entry comes back, within the limit" (shapes: List<Pieces>, slack: u8) {
+  owned = shapes.map(pieces => model.spelled(pieces))
+  entries = slices(owned)
+  limit = model.lowest_limit(entries) + slack
+  list = ByteList.new(entries, limit)
+  costs = model.costs(entries, list.restart_points())
+  expect list.size == entries.size and list.stored_size() == costs.size
+  for i, entry in owned {
+    expect list.get(i) == entry
+    expect list.lookup_work(i) == costs.works[i] and costs.works[i] <= limit
+  }
+}
+
+test "it's the smallest list, and is refused only if there's none" (shapes: FewEntries, slack: i8) {
+  owned = shapes.map(pieces => model.spelled(pieces))
+  entries = slices(owned)
+  lowest = model.lowest_limit(entries)
+  limit = max(lowest + slack, 0)
+  if model.smallest_size(entries, limit) is some(smallest) {
+    expect ByteList.new(entries, limit).stored_size() == smallest
+  } else {
+    index = try entries.find_where(entry => model.full_size(entry) == lowest)
+    _ = ByteList.new(entries, limit) catch refusal {
+      expect refusal == LimitTooLow { index, needed: lowest }
+      return
+    }
+
+    panic("the list wasn't refused")
+  }
+}
