@@ -101,3 +101,56 @@ pub fn ByteList.restart_points(self) -> List<Size> { @restarts.map(restart => re
 
 // The bytes of memory that the list holds.
 pub fn ByteList.stored_size(self) -> Int { @records.size + restart_size * @restarts.size }
+
+// Goes through a run of a list's entries in order, reading one record for each.
+pub type Entries {
+  list: read ByteList,
+  // The index of the next entry, and where its record starts.
+  index: Size,
+  offset: Size,
+  end: Size,
+  // The entry that was decoded last.
+  previous: List<u8>,
+}
+
+// Iterates from the entry at `start` to the last one.
+pub fn ByteList.iter(self, start: Int = 0) -> Entries {
+  require 0 <= start <= @size
+
+  @iter_range(start, @size)
+}
+
+// Iterates from the entry at `start`, and stops before the one at `end`.
+pub fn ByteList.iter_range(self, start: Int, end: Int) -> Entries {
+  require 0 <= start <= end <= @size
+
+  // Starting from the restart point makes the first entry cost just what its lookup does.
+  restart = if start == end { Restart { index: start, offset: 0 } } else { @restart_for(start) }
+  var entries = Entries {
+    list: self,
+    index: restart.index,
+    offset: restart.offset,
+    end,
+    previous: [],
+  }
+
+  for _ in restart.index..start { _ = entries.advance() }
+  entries
+}
+
+pub Entries is Iterator {
+  fn next(edit self) -> List<u8>? {
+    if not @advance() { return none }
+    copy @previous
+  }
+}
+
+// Decodes the next entry into `previous`, or returns false if the run has ended.
+fn Entries.advance(edit self) -> Bool {
+  if @index >= @end { return false }
+  next = @list.record_at(@offset)
+  next.apply(edit @previous)
+  @offset = next.end
+  @index += 1
+  true
+}

@@ -63,3 +63,22 @@ test "it's the smallest list, and is refused only if there's none" (shapes: FewE
     panic("the list wasn't refused")
   }
 }
+
+test "iterating gives every run of entries, in order" (shapes: FewEntries, slack: u8) {
+  owned = shapes.map(pieces => model.spelled(pieces))
+  list = ByteList.new(slices(owned), model.lowest_limit(slices(owned)) + slack)
+  expect list.iter().list() == owned
+  for start in 0..=owned.size {
+    expect list.iter(start).list() == owned[start..]
+    for end in start..=owned.size {
+      expect list.iter_range(start, end).list() == owned[start..end]
+    }
+  }
+}
+
+test "an iterator that has ended stays ended" {
+  list = ByteList.new(["a", "b", "c"], 10)
+  var entries = list.iter_range(1, 2)
+  expect entries.next() == copy "b".bytes
+  expect entries.next() is none and entries.next() is none
+}
