@@ -12,6 +12,8 @@ type Restart { index: Size, offset: Size }
 pub type ByteList {
   // The number of entries.
   pub readonly size: Size,
+  // Whether each entry is at least the one before it. Only then can the list be searched.
+  pub readonly is_sorted: Bool,
   // One record for each entry, in order.
   records: List<u8>,
   restarts: List<Restart>,
@@ -42,7 +44,7 @@ pub fn ByteList.new(entries: [[u8]], work_limit: Size) -> ByteList fails LimitTo
 
   records.shrink_to_fit()
   restarts.shrink_to_fit()
-  ByteList { size: entries.size, records, restarts }
+  ByteList { size: entries.size, is_sorted: entries.is_sorted(), records, restarts }
 }
 
 // How many bytes an entry has in common with the start of the one before it.
@@ -153,4 +155,45 @@ fn Entries.advance(edit self) -> Bool {
   @offset = next.end
   @index += 1
   true
+}
+
+// The entries from `start` up to, but not including, `end`.
+pub data IndexRange { start: Size, end: Size } where start <= end
+
+// The entries weren't in order when the list was built, so the matches needn't be side by side.
+pub data NotSorted {}
+
+NotSorted is Shown {
+  fn text(self) -> LogLine {
+    "the list can't be searched, since its entries aren't sorted"
+  }
+}
+
+// Finds the entries that begin with a prefix. If there are none, the range is empty, and is where
+// the prefix would go.
+pub fn ByteList.prefix_range(self, prefix: [u8]) -> IndexRange fails NotSorted {
+  if not @is_sorted { fail NotSorted {} }
+  IndexRange {
+    start: @count_while(entry => entry.less(prefix)),
+    end: @count_while(entry => entry.less(prefix) or entry.starts_with(prefix)),
+  }
+}
+
+// Counts the entries that pass a test, which have to come before all the others. Restart points are
+// tested where they lie, so only the entries between two of them are decoded.
+fn ByteList.count_while(self, passes: pure fn([u8]) -> Bool) -> Size {
+  passing = @restarts.partition_point(restart => passes(@record_at(restart.offset).ending))
+  if passing == 0 { return 0 }
+
+  start = @restarts[passing - 1].index
+  end = if passing < @restarts.size { @restarts[passing].index } else { @size }
+  var entry = List<u8>(), offset = @restarts[passing - 1].offset
+  for index in start..end {
+    next = @record_at(offset)
+    next.apply(edit entry)
+    if not passes(entry) { return index }
+    offset = next.end
+  }
+
+  end
 }

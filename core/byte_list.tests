@@ -82,3 +82,49 @@ test "an iterator that has ended stays ended" {
   expect entries.next() == copy "b".bytes
   expect entries.next() is none and entries.next() is none
 }
+
+test "a search, worked by hand" {
+  list = ByteList.new(["", "car", "car", "card", "cat", "dog"], each(6, 12, 100))
+  expect list.prefix_range("") == IndexRange { start: 0, end: 6 }
+  expect list.prefix_range("car") == IndexRange { start: 1, end: 4 }
+  expect list.prefix_range("dog") == IndexRange { start: 5, end: 6 }
+  expect list.prefix_range("cards") == IndexRange { start: 4, end: 4 }
+  expect list.prefix_range("e") == IndexRange { start: 6, end: 6 }
+}
+
+test "an empty list can be searched" {
+  expect ByteList.new([], 0).prefix_range(each("", "a")) == IndexRange { start: 0, end: 0 }
+}
+
+test "a search finds the entries with the prefix, and no others" (
+  shapes: List<Pieces>,
+  other: Pieces,
+  slack: u8,
+) {
+  owned = shapes.map(pieces => model.spelled(pieces)).sorted()
+  list = ByteList.new(slices(owned), model.lowest_limit(slices(owned)) + slack)
+  for pieces in shapes + [other] {
+    prefix = model.spelled(pieces)
+    range = list.prefix_range(prefix)
+    expect range.start == owned.count(entry => entry < prefix)
+    for i, entry in owned {
+      expect entry.starts_with(prefix) == (range.start <= i < range.end)
+    }
+  }
+}
+
+test "a search is refused exactly if the entries weren't sorted" (shapes: FewEntries) {
+  owned = shapes.map(pieces => model.spelled(pieces))
+  list = ByteList.new(slices(owned), 1000)
+  expect list.is_sorted == (owned == owned.sorted())
+  if list.is_sorted {
+    expect list.prefix_range("") == IndexRange { start: 0, end: owned.size }
+  } else {
+    expect list.prefix_range("") fails NotSorted {}
+  }
+}
+
+test "an entry that follows a longer one that it begins isn't sorted" {
+  expect ByteList.new(["a", "ab", "a"], each(4, 100)).prefix_range("a") fails NotSorted {}
+  expect "{NotSorted {}}" == "the list can't be searched, since its entries aren't sorted"
+}
