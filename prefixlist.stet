@@ -1,4 +1,4 @@
-// A frozen list of strings that stores each as a change from the one before it.
+// A frozen list of strings or symbol sequences that stores each as a change from the one before it.
 //
 // Some entries are restart points, which are written in full. A lookup decodes from the restart
 // point before its entry, and its work is the number of stored bytes that it goes through. The
@@ -7,6 +7,7 @@
 pub module
 
 import ./core/byte_list
+import ./core/symbol
 
 // A list of byte strings. The other lists are built on it, and have the same methods.
 pub type ByteList = byte_list.ByteList
@@ -65,4 +66,59 @@ pub StringEntries is Iterator {
 // A shared length may end inside a character, but a whole entry never does.
 fn as_text(take entry: List<u8>) -> Text {
   entry.into_text() else panic("an entry comes back as the text that it was")
+}
+
+// What a SymbolList's entries are made of: an integer, a Char, or a type of your own.
+pub trait Symbol = symbol.Symbol
+
+// Its work and its size are in bytes too, and each symbol takes its type's `width`.
+pub type SymbolList<T: Symbol> {
+  pub readonly size: Size,
+  pub readonly is_sorted: Bool,
+  bytes: ByteList,
+}
+
+// Builds the smallest list in which no lookup goes through more than `work_limit` stored bytes.
+pub fn SymbolList.new(entries: [List<T>], work_limit: Size) -> SymbolList<T> fails LimitTooLow {
+  encoded = entries.map(entry => symbol.encode(entry))
+  bytes = ByteList.new(encoded.map(entry => entry[..]), work_limit)
+  SymbolList { size: bytes.size, is_sorted: bytes.is_sorted, bytes }
+}
+
+// Returns the entry at an index, or none if there isn't one.
+pub fn SymbolList.get(self, index: Int) -> List<T>? { symbol.decode<T>(try @bytes.get(index)) }
+
+// Iterates from the entry at `start` to the last one.
+pub fn SymbolList.iter(self, start: Int = 0) -> SymbolEntries<T> {
+  require 0 <= start <= @size
+
+  @iter_range(start, @size)
+}
+
+// Iterates from the entry at `start`, and stops before the one at `end`.
+pub fn SymbolList.iter_range(self, start: Int, end: Int) -> SymbolEntries<T> {
+  require 0 <= start <= end <= @size
+
+  SymbolEntries { bytes: @bytes.iter_range(start, end) }
+}
+
+// Finds the entries that begin with a prefix. If there are none, the range is empty, and is where
+// the prefix would go.
+pub fn SymbolList.prefix_range(self, prefix: [T]) -> IndexRange fails NotSorted {
+  @bytes.prefix_range(symbol.encode(prefix))
+}
+
+// The bytes of memory that the list holds.
+pub fn SymbolList.stored_size(self) -> Int { @bytes.stored_size() }
+
+// The indexes of the entries that lookups start from.
+pub fn SymbolList.restart_points(self) -> List<Size> { @bytes.restart_points() }
+
+// The number of stored bytes that `get` goes through for an index, or none if it has no entry.
+pub fn SymbolList.lookup_work(self, index: Int) -> Size? { @bytes.lookup_work(index) }
+
+pub type SymbolEntries<T: Symbol> { bytes: ByteEntries }
+
+pub SymbolEntries<T> is Iterator {
+  fn next(edit self) -> List<T>? { symbol.decode<T>(try @bytes.next()) }
 }

@@ -1,0 +1,100 @@
+// Writes sequences of symbols as bytes. Each symbol is its code, in a fixed number of bytes with
+// the highest first, so the bytes sort and share prefixes just as the sequences do.
+
+// A value that can be numbered. Sequences are sorted by their symbols' codes.
+pub trait Symbol: Equal + Owned {
+  // How many bytes a code takes, from 1 to 8.
+  const width: Int
+
+  code(self) -> u64 uses nothing
+
+  // Undoes `code`. It's only given what `code` returned.
+  from_code(code: u64) -> Self uses nothing
+}
+
+pub u8 is Symbol {
+  width = 1
+
+  fn code(self) -> u64 { self }
+  fn from_code(code: u64) -> u8 { u8(code) }
+}
+
+pub u16 is Symbol {
+  width = 2
+
+  fn code(self) -> u64 { self }
+  fn from_code(code: u64) -> u16 { u16(code) }
+}
+
+pub u32 is Symbol {
+  width = 4
+
+  fn code(self) -> u64 { self }
+  fn from_code(code: u64) -> u32 { u32(code) }
+}
+
+pub u64 is Symbol {
+  width = 8
+
+  fn code(self) -> u64 { self }
+  fn from_code(code: u64) -> u64 { code }
+}
+
+// A signed number's code is its distance from the lowest one, so negative numbers sort first.
+pub i8 is Symbol {
+  width = 1
+
+  fn code(self) -> u64 { u64(Int(self) + (1 << 7)) }
+  fn from_code(code: u64) -> i8 { i8(Int(code) - (1 << 7)) }
+}
+
+pub i16 is Symbol {
+  width = 2
+
+  fn code(self) -> u64 { u64(Int(self) + (1 << 15)) }
+  fn from_code(code: u64) -> i16 { i16(Int(code) - (1 << 15)) }
+}
+
+pub i32 is Symbol {
+  width = 4
+
+  fn code(self) -> u64 { u64(Int(self) + (1 << 31)) }
+  fn from_code(code: u64) -> i32 { i32(Int(code) - (1 << 31)) }
+}
+
+pub Int is Symbol {
+  width = 8
+
+  fn code(self) -> u64 { u64(i128(self) - Int.min_value()) }
+  fn from_code(code: u64) -> Int { Int(i128(code) + Int.min_value()) }
+}
+
+pub Char is Symbol {
+  width = 3
+
+  fn code(self) -> u64 { u64(Int(self)) }
+  fn from_code(code: u64) -> Char { Char.of(u32(code)) else panic("the code came from a Char") }
+}
+
+// A mistake in a user's own Symbol would make entries come back wrong, so it's caught here.
+pub fn encode<T: Symbol>(symbols: [T]) -> List<u8> {
+  if not (1 <= T.width <= 8) { panic("a Symbol's width has to be from 1 to 8") }
+  var bytes = List<u8>()
+  bytes.reserve_exact(symbols.size * T.width)
+  for symbol in symbols {
+    code = symbol.code()
+    if code.bit_width() > 8 * T.width { panic("a Symbol's code has to fit in its width") }
+    if T.from_code(code) != symbol { panic("a Symbol's from_code has to undo its code") }
+    bytes.extend(code.be_bytes()[8 - T.width..])
+  }
+
+  bytes
+}
+
+pub fn decode<T: Symbol>(bytes: [u8]) -> List<T> {
+  List.filled_by(bytes.size / T.width, index => {
+    var code: u64 = 0
+    for byte in bytes.chunk(index, T.width) { code = code * 256 + byte }
+    T.from_code(code)
+  })
+}
