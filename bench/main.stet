@@ -1,0 +1,41 @@
+// Times each operation on long lists.
+import prefixlist { StringList }
+import random
+import ./samples
+
+const count = 5_000_000
+const lookups = 1_000_000
+
+// Prints the time for one operation. `work` returns a total, so that it can't be skipped.
+fn time(name: Str, operations: Int, work: fn() -> Int) {
+  start = Clock.monotonic()
+  total = work()
+  nanoseconds = (Clock.monotonic() - start).micros() * 1000 / operations
+  Console.print("  {name.pad_end(14)} {"{nanoseconds}".pad_start(6)} ns   (total {total})")
+}
+
+fn measure(name: Str, entries: [Text], work_limit: Size) {
+  start = Clock.monotonic()
+  list = StringList.new(entries, work_limit)
+  elapsed = Clock.monotonic() - start
+  Console.print(
+    "{name}, limit {work_limit}: {entries.sum(entry => entry.size).with_commas()} bytes became "
+      + "{list.stored_size().with_commas()} in {elapsed.ms()} ms"
+  )
+
+  var rng = random.new(3)
+  indexes = List.filled_by(lookups, _ => rng.below(entries.size))
+  prefixes = indexes.map(i => "{entries[i].first_bytes(entries[i].size - 1)}")
+  time("get", lookups, () => indexes.sum(i => (list.get(i) else panic("it's in range")).size))
+  time("iter", entries.size, () => list.iter().filter(entry => entry.size == 0).size)
+  time("prefix_range", lookups, () => prefixes.sum(prefix => {
+    found = list.prefix_range(prefix) catch _ { panic("the samples are sorted") }
+    found.end - found.start
+  }))
+}
+
+fn main() {
+  for (name, entries) in [("words", samples.words(count)), ("paths", samples.paths(count))] {
+    for work_limit in [256, 1024] { measure(name, entries, work_limit) }
+  }
+}

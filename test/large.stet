@@ -1,0 +1,35 @@
+// Checks long lists and long entries against the plain lists that they were built from.
+import prefixlist { StringList }
+import ../bench/samples
+
+fn verify(holds: Bool, what: Str) {
+  if not holds { panic("{what}") }
+}
+
+// Checks every entry by iterating, and about 2,000 of them by lookups and searches.
+fn check_list(name: Str, entries: [Text], work_limit: Size) {
+  list = StringList.new(entries, work_limit)
+  verify(list.size == entries.size and list.iter().list() == entries, "{name}: iter")
+
+  for index in 0..entries.size by entries.size.ceil_div(2000) {
+    verify(list.get(index) == entries[index], "{name}: get {index}")
+    verify(list.lookup_work(index) is some(work) and work <= work_limit, "{name}: work {index}")
+
+    prefix = entries[index].first_bytes(entries[index].size * (index % 5) / 4)
+    found = list.prefix_range(prefix)
+    start = entries.partition_point(entry => entry < prefix)
+    matches = entries[start..].partition_point(entry => entry.starts_with(prefix))
+    verify(found.start == start and found.end == start + matches, "{name}: search {index}")
+  }
+
+  Console.print("{name}: {list.size} entries in {list.stored_size()} bytes")
+}
+
+fn main() {
+  check_list("words", samples.words(1_000_000), 64)
+  check_list("paths", samples.paths(1_000_000), 4096)
+  check_list("empty entries", List.filled(1_000_000, ""), 1000)
+  check_list("a restart for each entry", List.filled(1_000_000, "same"), 6)
+  check_list("one restart", samples.words(50_000), 1 << 56)
+  check_list("long entries", List.filled_by(20, i => "a".repeat(i * 300_000)), 6_000_000)
+}
