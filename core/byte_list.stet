@@ -1,7 +1,7 @@
 // The list itself, for entries that are plain bytes.
 
 import ./placement { RecordSizes }
-import ./record { Record }
+import ./record { Decoder }
 
 // The memory that a Restart takes.
 const restart_size = 16
@@ -64,26 +64,26 @@ fn record_sizes(entries: [[u8]], index: Size) -> RecordSizes {
 // Returns the entry at an index, or none if there isn't one.
 pub fn ByteList.get(self, index: Int) -> List<u8>? {
   if not (0 <= index < @size) { return none }
-  var entry = List<u8>()
-  _ = @decode(index, edit entry)
-  entry
+  var decoder = Decoder.new()
+  _ = @decode(index, edit decoder)
+  copy decoder.entry()
 }
 
-// Puts the entry at an index in `entry`, and returns where its record ends.
-fn ByteList.decode(self, index: Size, edit entry: List<u8>) -> Size {
+// Decodes the entry at an index, and returns where its record ends.
+fn ByteList.decode(self, index: Size, edit decoder: Decoder) -> Size {
   restart = @restart_for(index)
+
+  // Each record says where the next one is, so without this their cache misses come one at a time.
+  for line in 1..6 { @records.prefetch(restart.offset + 64 * line) }
+
   var offset = restart.offset
-  for _ in restart.index..=index {
-    next = @record_at(offset)
-    next.apply(edit entry)
-    offset = next.end
-  }
+  for _ in restart.index..=index { offset = decoder.advance(@records, offset) }
 
   offset
 }
 
-fn ByteList.record_at(self, offset: Size) -> Record {
-  record.read(@records, offset) else panic("every entry has a record")
+fn ByteList.entry_in_full(self, restart: Restart) -> [u8] {
+  (record.read(@records, restart.offset) else panic("every entry has a record")).ending
 }
 
 // The last restart point that's at or before an index.
@@ -94,8 +94,8 @@ fn ByteList.restart_for(self, index: Size) -> Restart {
 // The number of stored bytes that `get` goes through for an index, or none if it has no entry.
 pub fn ByteList.lookup_work(self, index: Int) -> Size? {
   if not (0 <= index < @size) { return none }
-  var entry = List<u8>()
-  @decode(index, edit entry) - @restart_for(index).offset
+  var decoder = Decoder.new()
+  @decode(index, edit decoder) - @restart_for(index).offset
 }
 
 // The indexes of the entries that lookups start from.
@@ -111,8 +111,7 @@ pub type Entries {
   index: Size,
   offset: Size,
   end: Size,
-  // The entry that was decoded last.
-  previous: List<u8>,
+  decoder: Decoder,
 }
 
 // Iterates from the entry at `start` to the last one.
@@ -133,7 +132,7 @@ pub fn ByteList.iter_range(self, start: Int, end: Int) -> Entries {
     index: restart.index,
     offset: restart.offset,
     end,
-    previous: [],
+    decoder: Decoder.new(),
   }
 
   for _ in restart.index..start { _ = entries.advance() }
@@ -143,16 +142,14 @@ pub fn ByteList.iter_range(self, start: Int, end: Int) -> Entries {
 pub Entries is Iterator {
   fn next(edit self) -> List<u8>? {
     if not @advance() { return none }
-    copy @previous
+    copy @decoder.entry()
   }
 }
 
-// Decodes the next entry into `previous`, or returns false if the run has ended.
+// Decodes the next entry, or returns false if the run has ended.
 fn Entries.advance(edit self) -> Bool {
   if @index >= @end { return false }
-  next = @list.record_at(@offset)
-  next.apply(edit @previous)
-  @offset = next.end
+  @offset = @decoder.advance(@list.records, @offset)
   @index += 1
   true
 }
@@ -182,17 +179,15 @@ pub fn ByteList.prefix_range(self, prefix: [u8]) -> IndexRange fails NotSorted {
 // Counts the entries that pass a test, which have to come before all the others. Restart points are
 // tested where they lie, so only the entries between two of them are decoded.
 fn ByteList.count_while(self, passes: pure fn([u8]) -> Bool) -> Size {
-  passing = @restarts.partition_point(restart => passes(@record_at(restart.offset).ending))
+  passing = @restarts.partition_point(restart => passes(@entry_in_full(restart)))
   if passing == 0 { return 0 }
 
   start = @restarts[passing - 1].index
   end = if passing < @restarts.size { @restarts[passing].index } else { @size }
-  var entry = List<u8>(), offset = @restarts[passing - 1].offset
+  var decoder = Decoder.new(), offset = @restarts[passing - 1].offset
   for index in start..end {
-    next = @record_at(offset)
-    next.apply(edit entry)
-    if not passes(entry) { return index }
-    offset = next.end
+    offset = decoder.advance(@records, offset)
+    if not passes(decoder.entry()) { return index }
   }
 
   end

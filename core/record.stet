@@ -36,8 +36,36 @@ pub fn read(records: [u8], start: Size) -> Record? {
   Record { shared, ending: try records.slice(at, at + ending_size), end: at + ending_size }
 }
 
-// Turns the entry before this record into the record's own.
-pub fn Record.apply(self, edit entry: List<u8>) {
-  entry.truncate(@shared)
-  entry.extend(@ending)
+// Endings up to this size are copied in one move of this size.
+const short_ending = 32
+
+// Rebuilds entries from their records. The latest is the first `size` bytes of the buffer.
+pub type Decoder { buffer: List<u8>, size: Size } where size <= buffer.size
+
+pub fn Decoder.new() -> Decoder {
+  Decoder { buffer: List.filled(128 + short_ending, u8(0)), size: 0 }
+}
+
+pub fn Decoder.entry(self) -> [u8] { @buffer[..@size] }
+
+// Decodes the record at `start`, which has to be in full or follow the one that was decoded last.
+// Returns where it ends.
+pub inline fn Decoder.advance(edit self, records: [u8], start: Size) -> Size {
+  // A copy of varying size mispredicts a branch on most records, so short ones copy too much.
+  if start + 2 + short_ending <= records.size {
+    shared = Int(records[start])
+    ending_size = Int(records[start + 1])
+    if shared < 128 and ending_size <= short_ending and shared + short_ending <= @buffer.size {
+      @buffer[shared..shared + short_ending].copy_from(records[start + 2..start + 2 + short_ending])
+      @size = shared + ending_size
+      return start + 2 + ending_size
+    }
+  }
+
+  record = read(records, start) else panic("every entry has a record")
+  size = record.shared + record.ending.size
+  @buffer.grow_to(size, 0)
+  @buffer[record.shared..size].copy_from(record.ending)
+  @size = size
+  record.end
 }

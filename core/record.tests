@@ -35,7 +35,16 @@ test "a record that's cut short isn't read" {
 }
 
 test "a record replaces all but the shared bytes" {
-  var entry = copy "carpet".bytes
-  Record { shared: 3, ending: "d", end: 0 }.apply(edit entry)
-  expect entry == "card".bytes
+  // These are on both sides of each condition for the short copy.
+  first = List.filled_by(200, i => u8(i))
+  shared = each(0, 1, 127, 128, 200)
+  ending = List.filled(each(0, 1, 31, 32, 33, 128), u8(0xff))
+  after = List.filled(each(0, 30, 31, 32), u8(0xee))
+  records = written(0, first) + written(shared, ending) + after
+
+  var decoder = Decoder.new()
+  second = decoder.advance(records, 0)
+  expect decoder.entry() == first
+  expect decoder.advance(records, second) == records.size - after.size
+  expect decoder.entry() == first[..shared] + ending
 }
