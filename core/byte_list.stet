@@ -3,6 +3,8 @@
 import ./placement { RecordSizes }
 import ./record { Decoder }
 
+part proofs/byte_list
+
 // The memory that a Restart takes.
 const restart_size = 16
 
@@ -34,6 +36,7 @@ pub fn ByteList.new(entries: [[u8]], work_limit: Size) -> ByteList fails LimitTo
     fail LimitTooLow { index, needed: sizes[index].full }
   }
 
+  proof sizes_are_consistent(entries, sizes)
   is_restart = placement.choose_restarts(sizes, work_limit, restart_size)
   var records = List<u8>(), restarts = List<Restart>()
   for index, entry in entries {
@@ -49,10 +52,19 @@ pub fn ByteList.new(entries: [[u8]], work_limit: Size) -> ByteList fails LimitTo
 
 // How many bytes an entry has in common with the start of the one before it.
 fn shared_size(entries: [[u8]], index: Size) -> Size {
+  require index < entries.size
+
+  claim result == shared_with_previous(entries, index)
+
   if index == 0 { 0 } else { entries[index].common_prefix(entries[index - 1]).size }
 }
 
 fn record_sizes(entries: [[u8]], index: Size) -> RecordSizes {
+  require index < entries.size
+
+  claim result.full == record_size(entries, index, true)
+  claim result.change == record_size(entries, index, false)
+
   size = entries[index].size
   shared = shared_size(entries, index)
   RecordSizes {
@@ -191,4 +203,27 @@ fn ByteList.count_while(self, passes: pure fn([u8]) -> Bool) -> Size {
   }
 
   end
+}
+
+// The claims above are written in terms of these definitions.
+
+// The size of the longest prefix that two entries have in common.
+spec fn common_size(a: [u8], b: [u8]) -> Int {
+  claim 0 <= result <= min(a.size, b.size) and a[..result] == b[..result]
+  claim result == min(a.size, b.size) or a[result] != b[result]
+
+  if a.size == 0 or b.size == 0 or a[0] != b[0] { 0 } else { 1 + common_size(a[1..], b[1..]) }
+}
+
+spec fn shared_with_previous(entries: [[u8]], i: Int) -> Int {
+  require 0 <= i < entries.size
+
+  if i == 0 { 0 } else { common_size(entries[i], entries[i - 1]) }
+}
+
+spec fn record_size(entries: [[u8]], i: Int, is_restart: Bool) -> Int {
+  require 0 <= i < entries.size
+
+  shared = if is_restart { 0 } else { shared_with_previous(entries, i) }
+  record.size_of(shared, entries[i].size - shared)
 }

@@ -3,8 +3,43 @@
 // Restarting only when the limit forces it isn't enough. A restart costs the bytes that its entry
 // would have shared, so an earlier one, where little is shared, is often cheaper.
 
+part proofs/placement
+
 // The size of an entry's record when it's written in full, and as a change from the entry before.
 pub data RecordSizes { full: Size, change: Size }
+
+// The work of looking up entry i.
+pub spec fn work(sizes: [RecordSizes], is_restart: [Bool], i: Int) -> Int {
+  require 0 <= i < sizes.size, i < is_restart.size
+
+  if i == 0 or is_restart[i] {
+    sizes[i].full
+  } else {
+    work(sizes, is_restart, i - 1) + sizes[i].change
+  }
+}
+
+// Whether every entry has a restart point to start from, and is within the limit.
+pub spec fn respects(sizes: [RecordSizes], is_restart: [Bool], work_limit: Int) -> Bool {
+  is_restart.size == sizes.size
+    and (sizes.size == 0 or is_restart[0])
+    and every i in 0..sizes.size { work(sizes, is_restart, i) <= work_limit }
+}
+
+// The size of the first `count` entries.
+pub spec fn total_size(sizes: [RecordSizes], is_restart: [Bool], overhead: Int, count: Int) -> Int {
+  require 0 <= count <= sizes.size, count <= is_restart.size
+
+  if count == 0 { return 0 }
+  total_size(sizes, is_restart, overhead, count - 1)
+    + if is_restart[count - 1] { sizes[count - 1].full + overhead } else { sizes[count - 1].change }
+}
+
+// No record is larger in full than the one before it and the change from that. So a later restart
+// point never makes a lookup harder than an earlier one does.
+pub spec fn is_consistent(sizes: [RecordSizes]) -> Bool {
+  every i in 1..sizes.size { sizes[i].full <= sizes[i - 1].full + sizes[i].change }
+}
 
 // An entry that could be the last restart point so far.
 data Candidate {
@@ -18,29 +53,64 @@ data Candidate {
 // Returns whether each entry is a restart point. Each one takes `overhead` bytes besides its
 // record. It takes linear time, whatever the limit is.
 pub fn choose_restarts(sizes: [RecordSizes], work_limit: Int, overhead: Size) -> List<Bool> {
-  require sizes.all(size => size.full <= work_limit)
+  proved require is_consistent(sizes), every size in sizes { size.full <= work_limit }
 
-  // So a later restart point never makes a lookup harder than an earlier one does.
-  require every i in 1..sizes.size { sizes[i].full <= sizes[i - 1].full + sizes[i].change }
+  claim respects(sizes, result, work_limit)
+  claim every other: List<Bool> {
+    if respects(sizes, other, work_limit) {
+      total_size(sizes, result, overhead, sizes.size)
+        <= total_size(sizes, other, overhead, sizes.size)
+    }
+  }
 
-  last_restarts = best_last_restarts(sizes, work_limit, overhead)
+  (last_restarts, least) = best_last_restarts(sizes, work_limit, overhead)
   var is_restart = List.filled(sizes.size, false), end = sizes.size
   while end > 0 {
+    decreases end
+    invariant 0 <= end <= sizes.size and is_restart.size == sizes.size
+    invariant every i in 0..end { not is_restart[i] }
+    invariant end == sizes.size or is_restart[end]
+    invariant is_traced(is_restart, last_restarts, end)
+
     end = last_restarts[end - 1]
     is_restart[end] = true
+  }
+
+  proof traced_is_best(sizes, work_limit, overhead, last_restarts, least, is_restart, sizes.size)
+  prove every other: List<Bool> {
+    if respects(sizes, other, work_limit) {
+      total_size(sizes, other, overhead, sizes.size)
+        >= changes(sizes, sizes.size) + least[sizes.size]
+    }
+  } by {
+    none_is_better(sizes, work_limit, overhead, last_restarts, least, other, sizes.size)
   }
 
   is_restart
 }
 
 // For each entry, finds the last restart point of the smallest list that ends with that entry.
-fn best_last_restarts(sizes: [RecordSizes], work_limit: Int, overhead: Size) -> List<Size> {
+fn best_last_restarts(
+  sizes: [RecordSizes],
+  work_limit: Int,
+  overhead: Size,
+) -> (List<Size>, ProofOnly<List<Int>>) {
+  proved require is_consistent(sizes), every size in sizes { size.full <= work_limit }
+
+  claim is_solved(sizes, work_limit, overhead, result.0, result.1, sizes.size)
+
+  spec var least: List<Int> = [0]
   var last_restarts = List<Size>(), total_changes = 0, least_added = 0
 
   // The candidates that are within the limit, oldest first. Each is cheaper than those after it,
   // since one that's both older and no cheaper than another is never needed.
   var window = Deque<Candidate>()
   for index, size in sizes {
+    invariant is_solved(sizes, work_limit, overhead, last_restarts, least, index)
+    invariant total_changes == changes(sizes, index) and least_added == least[index]
+    invariant is_window(sizes, work_limit, overhead, least, window.items(), index, total_changes)
+    invariant index == 0 or (window.size > 0 and window[window.size - 1].index == index - 1)
+
     repeated = size.full - size.change
     candidate = Candidate {
       index,
@@ -49,6 +119,14 @@ fn best_last_restarts(sizes: [RecordSizes], work_limit: Int, overhead: Size) -> 
     }
 
     while not window.is_empty() and window[window.size - 1].added_size >= candidate.added_size {
+      invariant is_window(sizes, work_limit, overhead, least, window.items(), index, total_changes)
+      invariant every j in 0..index {
+        if (window.size == 0 or window[window.size - 1].index < j)
+            and total_changes - skipped(sizes, j) <= work_limit {
+          candidate.added_size <= added(sizes, overhead, least, j)
+        }
+      }
+
       window.pop_back()
     }
 
@@ -56,11 +134,26 @@ fn best_last_restarts(sizes: [RecordSizes], work_limit: Int, overhead: Size) -> 
     total_changes += size.change
 
     // This stops at the newest candidate at the latest, since every entry fits when it's in full.
-    while total_changes - window[0].skipped_work > work_limit { window.pop_front() }
+    while total_changes - window[0].skipped_work > work_limit {
+      invariant window.size > 0 and window[window.size - 1].index == index
+      invariant is_window(
+        sizes,
+        work_limit,
+        overhead,
+        least,
+        window.items(),
+        index + 1,
+        total_changes,
+      )
+
+      proof skipped_grows(sizes, window[0].index)
+      window.pop_front()
+    }
 
     last_restarts.push(window[0].index)
     least_added = window[0].added_size
+    spec least = least + [least_added]
   }
 
-  last_restarts
+  (last_restarts, proof_only(least))
 }

@@ -7,14 +7,44 @@ import leb128
 // `end` is where the next record starts.
 pub data Record { shared: Size, ending: [u8], end: Size }
 
-// The bytes that `write` takes for a record.
+// The bytes that a record takes.
+pub spec fn size_of(shared: Int, ending_size: Int) -> Int {
+  require shared >= 0, ending_size >= 0
+
+  leb128.encoding(shared).size + leb128.encoding(ending_size).size + ending_size
+}
+
+proof fn varint_grows(a: Int, b: Int) {
+  require 0 <= a <= b
+
+  claim leb128.encoding(a).size <= leb128.encoding(b).size
+
+  if a >= 128 { varint_grows(a / 128, b / 128) }
+}
+
+// An entry in full is no larger than the one before it in full and the change between them.
+pub proof fn full_size_is_bounded(previous_size: Int, shared: Int, ending_size: Int) {
+  require 0 <= shared <= previous_size, ending_size >= 0
+
+  claim size_of(0, shared + ending_size) <= size_of(0, previous_size) + size_of(shared, ending_size)
+
+  varint_grows(shared + ending_size, 128 * max(shared, ending_size))
+}
+
 pub fn stored_size(shared: Size, ending_size: Size) -> Int {
+  claim result == size_of(shared, ending_size)
+
   varint_size(shared) + varint_size(ending_size) + ending_size
 }
 
 fn varint_size(number: Size) -> Int {
+  claim result == leb128.encoding(number).size and result <= 9
+
   var size = 1, rest = number
   while rest >= 128 {
+    invariant size + leb128.encoding(rest).size == 1 + leb128.encoding(number).size
+    invariant 1 <= size <= 9 and rest <= (1 << 56) >> (7 * (size - 1))
+
     rest /= 128
     size += 1
   }
