@@ -19,7 +19,15 @@ pub type ByteList {
   // One record for each entry, in order.
   records: List<u8>,
   restarts: List<Restart>,
+  // What the list was built from, and where it restarts. These take no memory.
+  pub readonly entries: ProofOnly<List<List<u8>>>,
+  pub readonly work_limit: ProofOnly<Size>,
+  is_restart: ProofOnly<List<Bool>>,
 }
+  claim @entries.size == @size and respects(@entries, @is_restart, @work_limit)
+  claim every entry in @entries { entry.size <= 1 << 48 }
+  claim @records == encoded(@entries, @is_restart, @size)
+  claim are_restarts(@entries, @is_restart, @restarts, @size)
 
 // An entry takes more work than the limit even when it's written in full. `index` is the first of
 // the longest entries, and `needed` is the lowest limit that the list can be built with.
@@ -31,6 +39,10 @@ LimitTooLow is Shown {
 
 // Builds the smallest list in which no lookup goes through more than `work_limit` stored bytes.
 pub fn ByteList.new(entries: [[u8]], work_limit: Size) -> ByteList fails LimitTooLow {
+  claim if succeeds {
+    result.entries == entries and result.work_limit == work_limit
+  }
+
   sizes = List.filled_by(entries.size, index => record_sizes(entries, index))
   if sizes.find_max_by(size => size.full) is some(index) and sizes[index].full > work_limit {
     fail LimitTooLow { index, needed: sizes[index].full }
@@ -38,8 +50,30 @@ pub fn ByteList.new(entries: [[u8]], work_limit: Size) -> ByteList fails LimitTo
 
   proof sizes_are_consistent(entries, sizes)
   is_restart = placement.choose_restarts(sizes, work_limit, restart_size)
+  proof same_costs(entries, sizes, is_restart, entries.size)
+  (records, restarts) = write_records(entries, is_restart)
+  ByteList {
+    size: entries.size,
+    is_sorted: entries.is_sorted(),
+    records,
+    restarts,
+    entries: proof_only(entries),
+    work_limit: proof_only(work_limit),
+    is_restart: proof_only(is_restart),
+  }
+}
+
+fn write_records(entries: [[u8]], is_restart: [Bool]) -> (List<u8>, List<Restart>) {
+  proved require is_restart.size == entries.size and (entries.size == 0 or is_restart[0])
+
+  claim result.0 == encoded(entries, is_restart, entries.size)
+  claim are_restarts(entries, is_restart, result.1, entries.size)
+
   var records = List<u8>(), restarts = List<Restart>()
   for index, entry in entries {
+    invariant records == encoded(entries, is_restart, index)
+    invariant are_restarts(entries, is_restart, restarts, index)
+
     if is_restart[index] { restarts.push(Restart { index, offset: records.size }) }
     shared = if is_restart[index] { 0 } else { shared_size(entries, index) }
     record.write(edit records, shared, entry[shared..])
@@ -47,7 +81,7 @@ pub fn ByteList.new(entries: [[u8]], work_limit: Size) -> ByteList fails LimitTo
 
   records.shrink_to_fit()
   restarts.shrink_to_fit()
-  ByteList { size: entries.size, is_sorted: entries.is_sorted(), records, restarts }
+  (records, restarts)
 }
 
 // How many bytes an entry has in common with the start of the one before it.
@@ -75,6 +109,14 @@ fn record_sizes(entries: [[u8]], index: Size) -> RecordSizes {
 
 // Returns the entry at an index, or none if there isn't one.
 pub fn ByteList.get(self, index: Int) -> List<u8>? {
+  claim if 0 <= index < @size {
+    result is some(entry) and entry == @entries[index]
+  } else {
+    result is none
+  }
+
+  claim never panics
+
   if not (0 <= index < @size) { return none }
   var decoder = Decoder.new()
   _ = @decode(index, edit decoder)
@@ -83,15 +125,40 @@ pub fn ByteList.get(self, index: Int) -> List<u8>? {
 
 // Decodes the entry at an index, and returns where its record ends.
 fn ByteList.decode(self, index: Size, edit decoder: Decoder) -> Size {
+  proved require index < @size
+
+  claim decoder.entry() == @entries[index] and result == @offset(index + 1)
+
   restart = @restart_for(index)
 
   // Each record says where the next one is, so without this their cache misses come one at a time.
   for line in 1..6 { @records.prefetch(restart.offset + 64 * line) }
 
   var offset = restart.offset
-  for _ in restart.index..=index { offset = decoder.advance(@records, offset) }
+  for next in restart.index..index + 1 {
+    invariant offset == @offset(next)
+    invariant next == restart.index or decoder.entry() == @entries[next - 1]
+
+    offset = @decode_next(edit decoder, offset, proof_only(next))
+  }
 
   offset
+}
+
+// Decodes the entry at `index`, whose record is at `offset`, and returns where that record ends.
+inline fn ByteList.decode_next(
+  self,
+  edit decoder: Decoder,
+  offset: Size,
+  index: ProofOnly<Int>,
+) -> Size {
+  proved require 0 <= index < @size and offset == @offset(index)
+  proved require @is_restart[index] or decoder.entry() == @entries[index - 1]
+
+  claim decoder.entry() == @entries[index] and result == @offset(index + 1)
+
+  proof is_readable(self, index)
+  decoder.advance(@records, offset)
 }
 
 fn ByteList.entry_in_full(self, restart: Restart) -> [u8] {
@@ -100,14 +167,26 @@ fn ByteList.entry_in_full(self, restart: Restart) -> [u8] {
 
 // The last restart point that's at or before an index.
 fn ByteList.restart_for(self, index: Size) -> Restart {
+  proved require index < @size
+
+  claim result.index <= index
+    and @is_restart[result.index]
+    and result.offset == @offset(result.index)
+  claim every i in result.index + 1..=index { not @is_restart[i] }
+
   @restarts[@restarts.partition_point(restart => restart.index <= index) - 1]
 }
 
 // The number of stored bytes that `get` goes through for an index, or none if it has no entry.
 pub fn ByteList.lookup_work(self, index: Int) -> Size? {
+  claim (result is not none) == (0 <= index < @size)
+  claim if result is some(bytes) { bytes <= @work_limit }
+
   if not (0 <= index < @size) { return none }
   var decoder = Decoder.new()
-  @decode(index, edit decoder) - @restart_for(index).offset
+  restart = @restart_for(index)
+  proof work_is_span(@entries, @is_restart, restart.index, index)
+  @decode(index, edit decoder) - restart.offset
 }
 
 // The indexes of the entries that lookups start from.
@@ -125,10 +204,20 @@ pub type Entries {
   end: Size,
   decoder: Decoder,
 }
+  claim @index <= @end <= @list.size
+  claim if @index < @end {
+    @offset == @list.offset(@index)
+      and (@list.is_restart[@index] or @decoder.entry() == @list.entries[@index - 1])
+  }
+
+// The entries that it has yet to give.
+pub spec fn Entries.remaining(self) -> [List<u8>] { @list.entries[@index..@end] }
 
 // Iterates from the entry at `start` to the last one.
 pub fn ByteList.iter(self, start: Int = 0) -> Entries {
   require 0 <= start <= @size
+
+  claim result.remaining() == @entries[start..]
 
   @iter_range(start, @size)
 }
@@ -136,6 +225,8 @@ pub fn ByteList.iter(self, start: Int = 0) -> Entries {
 // Iterates from the entry at `start`, and stops before the one at `end`.
 pub fn ByteList.iter_range(self, start: Int, end: Int) -> Entries {
   require 0 <= start <= end <= @size
+
+  claim result.remaining() == @entries[start..end]
 
   // Starting from the restart point makes the first entry cost just what its lookup does.
   restart = if start == end { Restart { index: start, offset: 0 } } else { @restart_for(start) }
@@ -147,12 +238,23 @@ pub fn ByteList.iter_range(self, start: Int, end: Int) -> Entries {
     decoder: Decoder.new(),
   }
 
-  for _ in restart.index..start { _ = entries.advance() }
+  for index in restart.index..start {
+    invariant entries.index == index and entries.end == end and identical(entries.list, self)
+
+    _ = entries.advance()
+  }
+
   entries
 }
 
 pub Entries is Iterator {
   fn next(edit self) -> List<u8>? {
+    claim if result is some(entry) {
+      (old self).remaining() == [entry] + @remaining()
+    } else {
+      (old self).remaining().size == 0 and @remaining().size == 0
+    }
+
     if not @advance() { return none }
     copy @decoder.entry()
   }
@@ -161,7 +263,7 @@ pub Entries is Iterator {
 // Decodes the next entry, or returns false if the run has ended.
 fn Entries.advance(edit self) -> Bool {
   if @index >= @end { return false }
-  @offset = @decoder.advance(@list.records, @offset)
+  @offset = @list.decode_next(edit @decoder, @offset, proof_only(@index))
   @index += 1
   true
 }
@@ -198,7 +300,10 @@ fn ByteList.count_while(self, passes: pure fn([u8]) -> Bool) -> Size {
   end = if passing < @restarts.size { @restarts[passing].index } else { @size }
   var decoder = Decoder.new(), offset = @restarts[passing - 1].offset
   for index in start..end {
-    offset = decoder.advance(@records, offset)
+    invariant offset == @offset(index)
+    invariant index == start or decoder.entry() == @entries[index - 1]
+
+    offset = @decode_next(edit decoder, offset, proof_only(index))
     if not passes(decoder.entry()) { return index }
   }
 
@@ -221,9 +326,66 @@ spec fn shared_with_previous(entries: [[u8]], i: Int) -> Int {
   if i == 0 { 0 } else { common_size(entries[i], entries[i - 1]) }
 }
 
+spec fn stored_shared(entries: [[u8]], i: Int, is_restart: Bool) -> Int {
+  require 0 <= i < entries.size
+
+  if is_restart { 0 } else { shared_with_previous(entries, i) }
+}
+
 spec fn record_size(entries: [[u8]], i: Int, is_restart: Bool) -> Int {
   require 0 <= i < entries.size
 
-  shared = if is_restart { 0 } else { shared_with_previous(entries, i) }
+  shared = stored_shared(entries, i, is_restart)
   record.size_of(shared, entries[i].size - shared)
+}
+
+// The records of the first `count` entries.
+spec fn encoded(entries: [[u8]], is_restart: [Bool], count: Int) -> [u8] {
+  require 0 <= count <= entries.size, count <= is_restart.size
+
+  if count == 0 { return [] }
+  shared = stored_shared(entries, count - 1, is_restart[count - 1])
+  encoded(entries, is_restart, count - 1) + record.encoding(shared, entries[count - 1][shared..])
+}
+
+// Where the record of entry i starts.
+spec fn ByteList.offset(self, i: Int) -> Int {
+  require 0 <= i <= @size
+
+  encoded(@entries, @is_restart, i).size
+}
+
+// The work of looking up entry i.
+spec fn work(entries: [[u8]], is_restart: [Bool], i: Int) -> Int {
+  require 0 <= i < entries.size, i < is_restart.size
+
+  record_size(entries, i, is_restart[i])
+    + if i == 0 or is_restart[i] { 0 } else { work(entries, is_restart, i - 1) }
+}
+
+// Whether every entry has a restart point to start from, and is within the limit.
+spec fn respects(entries: [[u8]], is_restart: [Bool], work_limit: Int) -> Bool {
+  is_restart.size == entries.size
+    and (entries.size == 0 or is_restart[0])
+    and every i in 0..entries.size { work(entries, is_restart, i) <= work_limit }
+}
+
+// Whether `restarts` has just the restart points among the first `count` entries, in order.
+spec fn are_restarts(entries: [[u8]], is_restart: [Bool], restarts: [Restart], count: Int) -> Bool {
+  0 <= count <= entries.size
+    and count <= is_restart.size
+    and (count == 0 or (restarts.size > 0 and restarts[0].index == 0))
+    and (every r in 0..restarts.size {
+      restarts[r].index < count
+        and is_restart[restarts[r].index]
+        and restarts[r].offset == encoded(entries, is_restart, restarts[r].index).size
+    })
+    and (every r in 0..restarts.size {
+      every q in 0..r { restarts[q].index < restarts[r].index }
+    })
+    and every r in 0..restarts.size {
+      every i in restarts[r].index + 1..count {
+        if r + 1 == restarts.size or i < restarts[r + 1].index { not is_restart[i] }
+      }
+    }
 }

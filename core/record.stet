@@ -4,6 +4,8 @@
 
 import leb128
 
+part proofs/record
+
 // `end` is where the next record starts.
 pub data Record { shared: Size, ending: [u8], end: Size }
 
@@ -12,23 +14,6 @@ pub spec fn size_of(shared: Int, ending_size: Int) -> Int {
   require shared >= 0, ending_size >= 0
 
   leb128.encoding(shared).size + leb128.encoding(ending_size).size + ending_size
-}
-
-proof fn varint_grows(a: Int, b: Int) {
-  require 0 <= a <= b
-
-  claim leb128.encoding(a).size <= leb128.encoding(b).size
-
-  if a >= 128 { varint_grows(a / 128, b / 128) }
-}
-
-// An entry in full is no larger than the one before it in full and the change between them.
-pub proof fn full_size_is_bounded(previous_size: Int, shared: Int, ending_size: Int) {
-  require 0 <= shared <= previous_size, ending_size >= 0
-
-  claim size_of(0, shared + ending_size) <= size_of(0, previous_size) + size_of(shared, ending_size)
-
-  varint_grows(shared + ending_size, 128 * max(shared, ending_size))
 }
 
 pub fn stored_size(shared: Size, ending_size: Size) -> Int {
@@ -53,6 +38,8 @@ fn varint_size(number: Size) -> Int {
 }
 
 pub fn write(edit out: List<u8>, shared: Size, ending: [u8]) {
+  claim out == old out + encoding(shared, ending)
+
   leb128.put(edit out, u64(shared))
   leb128.put(edit out, u64(ending.size))
   out.extend(ending)
@@ -60,6 +47,13 @@ pub fn write(edit out: List<u8>, shared: Size, ending: [u8]) {
 
 // Reads the record at `start`, or returns none if there isn't a whole one.
 pub fn read(records: [u8], start: Size) -> Record? {
+  claim if parse(records, start) is some(parsed) {
+    result is some(found)
+      and found.shared == parsed.shared
+      and found.ending == parsed.ending
+      and found.end == parsed.end
+  }
+
   var at: Int = start
   shared = try Size.of(try leb128.read(records, edit at))
   ending_size = try Size.of(try leb128.read(records, edit at))
@@ -81,6 +75,13 @@ pub fn Decoder.entry(self) -> [u8] { @buffer[..@size] }
 // Decodes the record at `start`, which has to be in full or follow the one that was decoded last.
 // Returns where it ends.
 pub inline fn Decoder.advance(edit self, records: [u8], start: Size) -> Size {
+  proved require parse(records, start) is some(parsed) and parsed.shared <= @size
+
+  claim parse(records, start) is some(parsed)
+    and @entry() == (old self).entry()[..parsed.shared] + parsed.ending
+    and result == parsed.end
+  claim never panics
+
   // A copy of varying size mispredicts a branch on most records, so short ones copy too much.
   if start + 2 + short_ending <= records.size {
     shared = Int(records[start])
@@ -98,4 +99,30 @@ pub inline fn Decoder.advance(edit self, records: [u8], start: Size) -> Size {
   @buffer[record.shared..size].copy_from(record.ending)
   @size = size
   record.end
+}
+
+// The claims above are written in terms of these definitions.
+
+pub spec fn encoding(shared: Int, ending: [u8]) -> [u8] {
+  require shared >= 0
+
+  leb128.encoding(shared) + leb128.encoding(ending.size) + ending
+}
+
+pub spec data Parsed { shared: Int, ending: List<u8>, end: Int }
+
+pub spec fn parse(records: [u8], start: Int) -> Parsed? {
+  opaque
+
+  claim if result is some(parsed) {
+    0 <= start < parsed.end <= records.size and 0 <= parsed.shared <= 1 << 48
+  }
+
+  if not (0 <= start <= records.size) { return none }
+  second = start + leb128.end(records[start..], 0)
+  third = second + leb128.end(records[second..], 0)
+  shared = Int(leb128.first(records[start..]))
+  end = third + Int(leb128.first(records[second..]))
+  if second == start or third == second or shared > 1 << 48 or end > records.size { return none }
+  Parsed { shared, ending: records[third..end], end }
 }

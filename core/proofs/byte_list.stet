@@ -17,3 +17,47 @@ proof fn sizes_are_consistent(entries: [[u8]], sizes: [RecordSizes]) {
     record.full_size_is_bounded(entries[i - 1].size, shared, entries[i].size - shared)
   }
 }
+
+// The placement's account of the costs, which only has the records' sizes, agrees with the list's.
+proof fn same_costs(entries: [[u8]], sizes: [RecordSizes], is_restart: [Bool], count: Int) {
+  require are_sizes_of(entries, sizes), is_restart.size == entries.size, 0 <= count <= entries.size
+
+  claim every i in 0..count {
+    work(entries, is_restart, i) == placement.work(sizes, is_restart, i)
+  }
+
+  if count > 0 { same_costs(entries, sizes, is_restart, count - 1) }
+}
+
+// Later records leave the earlier ones as they were.
+proof fn encoded_grows(entries: [[u8]], is_restart: [Bool], fewer: Int, count: Int) {
+  require 0 <= fewer <= count <= entries.size, count <= is_restart.size
+
+  claim appears_at(encoded(entries, is_restart, count), encoded(entries, is_restart, fewer), 0)
+
+  if fewer < count { encoded_grows(entries, is_restart, fewer, count - 1) }
+}
+
+proof fn is_readable(list: ByteList, i: Int) {
+  require 0 <= i < list.size
+
+  claim record.parse(list.records, list.offset(i)) is some(parsed)
+    and parsed.shared == stored_shared(list.entries, i, list.is_restart[i])
+    and parsed.ending == list.entries[i][parsed.shared..]
+    and parsed.end == list.offset(i + 1)
+
+  shared = stored_shared(list.entries, i, list.is_restart[i])
+  encoded_grows(list.entries, list.is_restart, i + 1, list.size)
+  record.reads_back(list.records, list.offset(i), shared, list.entries[i][shared..])
+}
+
+// A lookup's work is the distance from its restart point to the end of its record.
+proof fn work_is_span(entries: [[u8]], is_restart: [Bool], restart: Int, i: Int) {
+  require 0 <= restart <= i < entries.size, is_restart.size == entries.size, is_restart[restart]
+  require every k in restart + 1..=i { not is_restart[k] }
+
+  claim work(entries, is_restart, i)
+    == encoded(entries, is_restart, i + 1).size - encoded(entries, is_restart, restart).size
+
+  if restart < i { work_is_span(entries, is_restart, restart, i - 1) }
+}
