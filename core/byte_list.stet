@@ -43,14 +43,36 @@ pub fn ByteList.new(entries: [[u8]], work_limit: Size) -> ByteList fails LimitTo
     result.entries == entries and result.work_limit == work_limit
   }
 
+  // No other placement within the limit is smaller, and it fails only if there's no such placement.
+  claim every other: List<Bool> {
+    if respects(entries, other, work_limit) {
+      succeeds and result.stored_size() <= total_size(entries, other, entries.size)
+    }
+  }
+
+  claim fails == any i in 0..entries.size { record_size(entries, i, true) > work_limit }
+
   sizes = List.filled_by(entries.size, index => record_sizes(entries, index))
+  proof sizes_are_consistent(entries, sizes)
   if sizes.find_max_by(size => size.full) is some(index) and sizes[index].full > work_limit {
+    prove every other: List<Bool> { not respects(entries, other, work_limit) } by {
+      if other.size == entries.size { full_is_least_work(entries, sizes, other, index) }
+    }
+
     fail LimitTooLow { index, needed: sizes[index].full }
   }
 
-  proof sizes_are_consistent(entries, sizes)
   is_restart = placement.choose_restarts(sizes, work_limit, restart_size)
   proof same_costs(entries, sizes, is_restart, entries.size)
+  prove every other: List<Bool> {
+    if respects(entries, other, work_limit) {
+      total_size(entries, is_restart, entries.size) <= total_size(entries, other, entries.size)
+    }
+  } by {
+    same_costs(entries, sizes, other, entries.size)
+    prove placement.respects(sizes, other, work_limit)
+  }
+
   (records, restarts) = write_records(entries, is_restart)
   ByteList {
     size: entries.size,
@@ -68,11 +90,14 @@ fn write_records(entries: [[u8]], is_restart: [Bool]) -> (List<u8>, List<Restart
 
   claim result.0 == encoded(entries, is_restart, entries.size)
   claim are_restarts(entries, is_restart, result.1, entries.size)
+  claim result.0.size + restart_size * result.1.size
+    == total_size(entries, is_restart, entries.size)
 
   var records = List<u8>(), restarts = List<Restart>()
   for index, entry in entries {
     invariant records == encoded(entries, is_restart, index)
     invariant are_restarts(entries, is_restart, restarts, index)
+    invariant records.size + restart_size * restarts.size == total_size(entries, is_restart, index)
 
     if is_restart[index] { restarts.push(Restart { index, offset: records.size }) }
     shared = if is_restart[index] { 0 } else { shared_size(entries, index) }
@@ -368,6 +393,16 @@ spec fn respects(entries: [[u8]], is_restart: [Bool], work_limit: Int) -> Bool {
   is_restart.size == entries.size
     and (entries.size == 0 or is_restart[0])
     and every i in 0..entries.size { work(entries, is_restart, i) <= work_limit }
+}
+
+// The memory that the first `count` entries take.
+spec fn total_size(entries: [[u8]], is_restart: [Bool], count: Int) -> Int {
+  require 0 <= count <= entries.size, count <= is_restart.size
+
+  if count == 0 { return 0 }
+  total_size(entries, is_restart, count - 1)
+    + record_size(entries, count - 1, is_restart[count - 1])
+    + if is_restart[count - 1] { restart_size } else { 0 }
 }
 
 // Whether `restarts` has just the restart points among the first `count` entries, in order.

@@ -26,7 +26,20 @@ proof fn same_costs(entries: [[u8]], sizes: [RecordSizes], is_restart: [Bool], c
     work(entries, is_restart, i) == placement.work(sizes, is_restart, i)
   }
 
+  claim total_size(entries, is_restart, count)
+    == placement.total_size(sizes, is_restart, restart_size, count)
+
   if count > 0 { same_costs(entries, sizes, is_restart, count - 1) }
+}
+
+// No placement makes a lookup easier than a restart point at its own entry does.
+proof fn full_is_least_work(entries: [[u8]], sizes: [RecordSizes], is_restart: [Bool], i: Int) {
+  require are_sizes_of(entries, sizes), placement.is_consistent(sizes)
+  require is_restart.size == entries.size, 0 <= i < entries.size
+
+  claim work(entries, is_restart, i) >= sizes[i].full
+
+  if i > 0 { full_is_least_work(entries, sizes, is_restart, i - 1) }
 }
 
 // Later records leave the earlier ones as they were.
