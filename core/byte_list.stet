@@ -26,6 +26,7 @@ pub type ByteList {
 }
   claim @entries.size == @size and respects(@entries, @is_restart, @work_limit)
   claim every entry in @entries { entry.size <= 1 << 48 }
+  claim @is_sorted == is_in_order(@entries)
   claim @records == encoded(@entries, @is_restart, @size)
   claim are_restarts(@entries, @is_restart, @restarts, @size)
 
@@ -187,6 +188,12 @@ inline fn ByteList.decode_next(
 }
 
 fn ByteList.entry_in_full(self, restart: Restart) -> [u8] {
+  proved require restart.index < @size and @is_restart[restart.index]
+  proved require restart.offset == @offset(restart.index)
+
+  claim result == @entries[restart.index]
+
+  proof is_readable(self, restart.index)
   (record.read(@records, restart.offset) else panic("every entry has a record")).ending
 }
 
@@ -308,16 +315,30 @@ NotSorted is Shown {
 // Finds the entries that begin with a prefix. If there are none, the range is empty, and is where
 // the prefix would go.
 pub fn ByteList.prefix_range(self, prefix: [u8]) -> IndexRange fails NotSorted {
-  if not @is_sorted { fail NotSorted {} }
-  IndexRange {
-    start: @count_while(entry => entry.less(prefix)),
-    end: @count_while(entry => entry.less(prefix) or entry.starts_with(prefix)),
+  claim fails == not is_in_order(@entries)
+  claim if succeeds {
+    result.end <= @size and every i, entry in @entries {
+      entry.starts_with(prefix) == (result.start <= i < result.end)
+        and entry.less(prefix) == (i < result.start)
+    }
   }
+
+  claim never panics
+
+  if not @is_sorted { fail NotSorted {} }
+  start = @count_while(entry => entry.less(prefix))
+  end = @count_while(entry => entry.less(prefix) or entry.starts_with(prefix))
+  proof range_is_exact(@entries, prefix, start, end)
+  IndexRange { start, end }
 }
 
 // Counts the entries that pass a test, which have to come before all the others. Restart points are
 // tested where they lie, so only the entries between two of them are decoded.
 fn ByteList.count_while(self, passes: pure fn([u8]) -> Bool) -> Size {
+  claim result <= @size
+  claim result == 0 or passes(@entries[result - 1])
+  claim result == @size or not passes(@entries[result])
+
   passing = @restarts.partition_point(restart => passes(@entry_in_full(restart)))
   if passing == 0 { return 0 }
 
@@ -326,7 +347,8 @@ fn ByteList.count_while(self, passes: pure fn([u8]) -> Bool) -> Size {
   var decoder = Decoder.new(), offset = @restarts[passing - 1].offset
   for index in start..end {
     invariant offset == @offset(index)
-    invariant index == start or decoder.entry() == @entries[index - 1]
+    invariant index == start
+      or (decoder.entry() == @entries[index - 1] and passes(@entries[index - 1]))
 
     offset = @decode_next(edit decoder, offset, proof_only(index))
     if not passes(decoder.entry()) { return index }
@@ -336,6 +358,10 @@ fn ByteList.count_while(self, passes: pure fn([u8]) -> Bool) -> Size {
 }
 
 // The claims above are written in terms of these definitions.
+
+spec fn is_in_order(entries: [[u8]]) -> Bool {
+  every i in 1..entries.size { not entries[i].less(entries[i - 1]) }
+}
 
 // The size of the longest prefix that two entries have in common.
 spec fn common_size(a: [u8], b: [u8]) -> Int {
