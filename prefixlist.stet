@@ -7,6 +7,7 @@
 pub module
 
 import ./core/byte_list
+import ./core/record
 import ./core/symbol
 
 // A list of byte strings. The other lists are built on it, and have the same methods.
@@ -18,19 +19,44 @@ pub type LimitTooLow = byte_list.LimitTooLow
 pub type NotSorted = byte_list.NotSorted
 
 pub type StringList { pub readonly size: Size, pub readonly is_sorted: Bool, bytes: ByteList }
+  claim @size == @bytes.size and @is_sorted == @bytes.is_sorted
+  claim every entry in @bytes.entries { is_utf8(entry) }
+
+// The bytes of each entry that the list was built from.
+pub spec fn StringList.entries(self) -> [List<u8>] { @bytes.entries }
 
 // Builds the smallest list in which no lookup goes through more than `work_limit` stored bytes.
 pub fn StringList.new(entries: [Str], work_limit: Size) -> StringList fails LimitTooLow {
+  claim if succeeds {
+    result.size == entries.size
+      and result.bytes.work_limit == work_limit
+      and every i, entry in entries { result.entries()[i] == entry.bytes }
+  }
+
+  claim fails == any entry in entries { record.size_of(0, entry.size) > work_limit }
+
   bytes = ByteList.new(entries.map(entry => entry.bytes), work_limit)
   StringList { size: bytes.size, is_sorted: bytes.is_sorted, bytes }
 }
 
 // Returns the entry at an index, or none if there isn't one.
-pub fn StringList.get(self, index: Int) -> Text? { as_text(try @bytes.get(index)) }
+pub fn StringList.get(self, index: Int) -> Text? {
+  claim if 0 <= index < @size {
+    result is some(entry) and entry.bytes == @entries()[index]
+  } else {
+    result is none
+  }
+
+  claim never panics
+
+  as_text(try @bytes.get(index))
+}
 
 // Iterates from the entry at `start` to the last one.
 pub fn StringList.iter(self, start: Int = 0) -> StringEntries {
   require 0 <= start <= @size
+
+  claim result.remaining() == @entries()[start..]
 
   @iter_range(start, @size)
 }
@@ -39,12 +65,21 @@ pub fn StringList.iter(self, start: Int = 0) -> StringEntries {
 pub fn StringList.iter_range(self, start: Int, end: Int) -> StringEntries {
   require 0 <= start <= end <= @size
 
+  claim result.remaining() == @entries()[start..end]
+
   StringEntries { bytes: @bytes.iter_range(start, end) }
 }
 
 // Finds the entries that begin with a prefix. If there are none, the range is empty, and is where
 // the prefix would go.
 pub fn StringList.prefix_range(self, prefix: Str) -> IndexRange fails NotSorted {
+  claim fails == not @is_sorted
+  claim if succeeds {
+    result.end <= @size and every i, entry in @entries() {
+      entry.starts_with(prefix.bytes) == (result.start <= i < result.end)
+    }
+  }
+
   @bytes.prefix_range(prefix)
 }
 
@@ -59,8 +94,19 @@ pub fn StringList.lookup_work(self, index: Int) -> Size? { @bytes.lookup_work(in
 
 pub type StringEntries { bytes: ByteEntries }
 
+// The bytes of each entry that it has yet to give.
+pub spec fn StringEntries.remaining(self) -> [List<u8>] { @bytes.remaining() }
+
 pub StringEntries is Iterator {
-  fn next(edit self) -> Text? { as_text(try @bytes.next()) }
+  fn next(edit self) -> Text? {
+    claim if result is some(entry) {
+      (old self).remaining() == [entry.bytes] + @remaining()
+    } else {
+      (old self).remaining().size == 0 and @remaining().size == 0
+    }
+
+    as_text(try @bytes.next())
+  }
 }
 
 // A shared length may end inside a character, but a whole entry never does.
