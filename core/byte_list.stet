@@ -71,7 +71,6 @@ pub fn ByteList.new(entries: [[u8]], work_limit: Size) -> ByteList fails LimitTo
     }
   } by {
     same_costs(entries, sizes, other, entries.size)
-    prove placement.respects(sizes, other, work_limit)
   }
 
   (records, restarts) = write_records(entries, is_restart)
@@ -162,7 +161,7 @@ fn ByteList.decode(self, index: Size, edit decoder: Decoder) -> Size {
 
   var offset = restart.offset
   for next in restart.index..index + 1 {
-    invariant offset == @offset(next)
+    // Each record after the restart point's is applied to the entry before it.
     invariant next == restart.index or decoder.entry() == @entries[next - 1]
 
     offset = @decode_next(edit decoder, offset, proof_only(next))

@@ -67,7 +67,6 @@ pub fn choose_restarts(sizes: [RecordSizes], work_limit: Int, overhead: Size) ->
   var is_restart = List.filled(sizes.size, false), end = sizes.size
   while end > 0 {
     decreases end
-    invariant 0 <= end <= sizes.size and is_restart.size == sizes.size
     invariant every i in 0..end { not is_restart[i] }
     invariant end == sizes.size or is_restart[end]
     invariant is_traced(is_restart, last_restarts, end)

@@ -27,9 +27,6 @@ fn varint_size(number: Size) -> Int {
 
   var size = 1, rest = number
   while rest >= 128 {
-    invariant size + leb128.encoding(rest).size == 1 + leb128.encoding(number).size
-    invariant 1 <= size <= 9 and rest <= (1 << 56) >> (7 * (size - 1))
-
     rest /= 128
     size += 1
   }

@@ -121,6 +121,7 @@ proof fn range_is_exact(entries: [[u8]], prefix: [u8], start: Int, end: Int) {
     if i < start { all_in_order(entries, i, start - 1) } else { all_in_order(entries, start, i) }
   }
 
+  // The matches are side by side, so none is past the first entry that sorts after them.
   prove every i in 0..entries.size { entries[i].starts_with(prefix) == (start <= i < end) } by {
     if entries[i].starts_with(prefix) {
       prefix_sorts_first(entries[i], prefix)

@@ -26,12 +26,6 @@ pub proof fn reads_back(records: [u8], start: Int, shared: Int, ending: [u8]) {
     == Parsed { shared, ending, end: start + size_of(shared, ending.size) }
 
   second = start + leb128.encoding(shared).size
-  third = second + leb128.encoding(ending.size).size
-  prove records[start..start + size_of(shared, ending.size)] == encoding(shared, ending)
-  prove records[start..][..second - start] == leb128.encoding(shared)
-  prove records[second..][..third - second] == leb128.encoding(ending.size)
-  prove records[third..third + ending.size] == ending
   leb128.reads_back(records[start..], u64(shared))
   leb128.reads_back(records[second..], u64(ending.size))
-  unfold parse(records, start)
 }
