@@ -22,3 +22,10 @@ SPEC.md leaves these open. Each has the answer that the package gives today.
 5. My list is refused only if no placement could meet my limit.
 6. A search gives me every entry that begins with my prefix, and no other.
 7. A search is refused if, and only if, my entries weren't sorted.
+
+## Other rules
+- When several placements are equally small, any of them may be chosen.
+- An empty list is sorted, takes 0 bytes, and can be built with any limit.
+- `LimitTooLow` names the first of the longest entries, and not the first that's over the limit.
+- An entry that happens to share nothing isn't a restart point unless it's chosen as one, since the
+  table would charge for it.

@@ -25,7 +25,7 @@ pub type ByteList {
   is_restart: ProofOnly<List<Bool>>,
 }
   claim @entries.size == @size and respects(@entries, @is_restart, @work_limit)
-  claim every entry in @entries { entry.size <= 1 << 48 }
+  claim every entry in @entries { entry.size <= 1 << 48 }  // As any real list's size is.
   claim @is_sorted == is_in_order(@entries)
   claim @records == encoded(@entries, @is_restart, @size)
   claim are_restarts(@entries, @is_restart, @restarts, @size)

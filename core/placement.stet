@@ -63,6 +63,8 @@ pub fn choose_restarts(sizes: [RecordSizes], work_limit: Int, overhead: Size) ->
     }
   }
 
+  claim terminates
+
   (last_restarts, least) = best_last_restarts(sizes, work_limit, overhead)
   var is_restart = List.filled(sizes.size, false), end = sizes.size
   while end > 0 {
@@ -89,6 +91,7 @@ pub fn choose_restarts(sizes: [RecordSizes], work_limit: Int, overhead: Size) ->
 }
 
 // For each entry, finds the last restart point of the smallest list that ends with that entry.
+// The proofs also get the least that restart points add to each such list.
 fn best_last_restarts(
   sizes: [RecordSizes],
   work_limit: Int,
