@@ -1,7 +1,7 @@
 // The list itself, for entries that are plain bytes.
 
 import ./placement { RecordSizes }
-import ./record { Decoder }
+import ./record { Decoder, decoded_bytes }
 
 part proofs/byte_list
 
@@ -140,6 +140,9 @@ pub fn ByteList.get(self, index: Int) -> List<u8>? {
     result is none
   }
 
+  claim decoded_bytes() <= @work_limit
+  claim decoded_bytes() == if 0 <= index < @size { @work(index) } else { 0 }
+  claim never uses record.read except [Decoder.advance]  // Or some decoding would go uncounted.
   claim never panics
 
   if not (0 <= index < @size) { return none }
@@ -153,8 +156,10 @@ fn ByteList.decode(self, index: Size, edit decoder: Decoder) -> Size {
   proved require index < @size
 
   claim decoder.entry() == @entries[index] and result == @offset(index + 1)
+  claim decoded_bytes() == @work(index)
 
   restart = @restart_for(index)
+  proof work_is_span(@entries, @is_restart, restart.index, index)
 
   // Each record says where the next one is, so without this their cache misses come one at a time.
   for line in 1..6 { @records.prefetch(restart.offset + 64 * line) }
@@ -163,6 +168,7 @@ fn ByteList.decode(self, index: Size, edit decoder: Decoder) -> Size {
   for next in restart.index..index + 1 {
     // Each record after the restart point's is applied to the entry before it.
     invariant next == restart.index or decoder.entry() == @entries[next - 1]
+    invariant decoded_bytes() == offset - restart.offset
 
     offset = @decode_next(edit decoder, offset, proof_only(next))
   }
@@ -181,9 +187,10 @@ inline fn ByteList.decode_next(
   proved require @is_restart[index] or decoder.entry() == @entries[index - 1]
 
   claim decoder.entry() == @entries[index] and result == @offset(index + 1)
+  claim decoded_bytes() == result - offset
 
   proof is_readable(self, index)
-  decoder.advance(@records, offset)
+  offset + decoder.advance(@records, offset)
 }
 
 fn ByteList.entry_in_full(self, restart: Restart) -> [u8] {
@@ -211,7 +218,7 @@ fn ByteList.restart_for(self, index: Size) -> Restart {
 // The number of stored bytes that `get` goes through for an index, or none if it has no entry.
 pub fn ByteList.lookup_work(self, index: Int) -> Size? {
   claim (result is not none) == (0 <= index < @size)
-  claim if result is some(bytes) { bytes <= @work_limit }
+  claim if result is some(bytes) { bytes == @work(index) and bytes <= @work_limit }
 
   if not (0 <= index < @size) { return none }
   var decoder = Decoder.new()
@@ -411,6 +418,13 @@ spec fn work(entries: [[u8]], is_restart: [Bool], i: Int) -> Int {
 
   record_size(entries, i, is_restart[i])
     + if i == 0 or is_restart[i] { 0 } else { work(entries, is_restart, i - 1) }
+}
+
+// The work of looking up entry i, with the restart points that the list has.
+pub spec fn ByteList.work(self, i: Int) -> Int {
+  require 0 <= i < @size
+
+  work(@entries, @is_restart, i)
 }
 
 // Whether every entry has a restart point to start from, and is within the limit.

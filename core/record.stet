@@ -70,13 +70,13 @@ pub fn Decoder.new() -> Decoder {
 pub fn Decoder.entry(self) -> [u8] { @buffer[..@size] }
 
 // Decodes the record at `start`, which has to be in full or follow the one that was decoded last.
-// Returns where it ends.
+// Returns its size, which is the work that this took.
 pub inline fn Decoder.advance(edit self, records: [u8], start: Size) -> Size {
   proved require parse(records, start) is some(parsed) and parsed.shared <= @size
 
   claim parse(records, start) is some(parsed)
     and @entry() == (old self).entry()[..parsed.shared] + parsed.ending
-    and result == parsed.end
+    and result == parsed.end - start
   claim never panics
 
   // A copy of varying size mispredicts a branch on most records, so short ones copy too much.
@@ -86,7 +86,7 @@ pub inline fn Decoder.advance(edit self, records: [u8], start: Size) -> Size {
     if shared < 128 and ending_size <= short_ending and shared + short_ending <= @buffer.size {
       @buffer[shared..shared + short_ending].copy_from(records[start + 2..start + 2 + short_ending])
       @size = shared + ending_size
-      return start + 2 + ending_size
+      return 2 + ending_size
     }
   }
 
@@ -95,10 +95,14 @@ pub inline fn Decoder.advance(edit self, records: [u8], start: Size) -> Size {
   @buffer.grow_to(size, 0)
   @buffer[record.shared..size].copy_from(record.ending)
   @size = size
-  record.end
+  record.end - start
 }
 
 // The claims above are written in terms of these definitions.
+
+// The stored bytes that a call has decoded so far, with any decoder. A record that's decoded twice
+// counts twice.
+pub spec fn decoded_bytes() -> Int { Decoder.advance.calls.sum(call => call.result else 0) }
 
 pub spec fn encoding(shared: Int, ending: [u8]) -> [u8] {
   require shared >= 0

@@ -45,6 +45,6 @@ test "a record replaces all but the shared bytes" {
   var decoder = Decoder.new()
   second = decoder.advance(records, 0)
   expect decoder.entry() == first
-  expect decoder.advance(records, second) == records.size - after.size
+  expect decoder.advance(records, second) == written(shared, ending).size
   expect decoder.entry() == first[..shared] + ending
 }
