@@ -251,11 +251,17 @@ pub type Entries {
 // The entries that it has yet to give.
 pub spec fn Entries.remaining(self) -> [List<u8>] { @list.entries[@index..@end] }
 
+// The size of the record that it will decode next, or 0 if it has ended.
+pub spec fn Entries.next_work(self) -> Int {
+  if @index == @end { 0 } else { record_size(@list.entries, @index, @list.is_restart[@index]) }
+}
+
 // Iterates from the entry at `start` to the last one.
 pub fn ByteList.iter(self, start: Int = 0) -> Entries {
   require 0 <= start <= @size
 
   claim result.remaining() == @entries[start..]
+  claim decoded_bytes() + result.next_work() <= @work_limit
 
   @iter_range(start, @size)
 }
@@ -266,7 +272,11 @@ pub fn ByteList.iter_range(self, start: Int, end: Int) -> Entries {
 
   claim result.remaining() == @entries[start..end]
 
-  // Starting from the restart point makes the first entry cost just what its lookup does.
+  // Starting, and then taking the first entry, costs just what that entry's lookup does.
+  claim decoded_bytes() + result.next_work() == if start < end { @work(start) } else { 0 }
+  claim decoded_bytes() + result.next_work() <= @work_limit
+  claim never uses record.read except [Decoder.advance]
+
   restart = if start == end { Restart { index: start, offset: 0 } } else { @restart_for(start) }
   var entries = Entries {
     list: self,
@@ -278,6 +288,7 @@ pub fn ByteList.iter_range(self, start: Int, end: Int) -> Entries {
 
   for index in restart.index..start {
     invariant entries.index == index and entries.end == end and identical(entries.list, self)
+    invariant start == end or decoded_bytes() + entries.next_work() == @work(index)
 
     _ = entries.advance()
   }
@@ -293,6 +304,9 @@ pub Entries is Iterator {
       (old self).remaining().size == 0 and @remaining().size == 0
     }
 
+    claim decoded_bytes() == (old self).next_work()
+    claim never uses record.read except [Decoder.advance]
+
     if not @advance() { return none }
     copy @decoder.entry()
   }
@@ -300,6 +314,8 @@ pub Entries is Iterator {
 
 // Decodes the next entry, or returns false if the run has ended.
 fn Entries.advance(edit self) -> Bool {
+  claim decoded_bytes() == (old self).next_work()
+
   if @index >= @end { return false }
   @offset = @list.decode_next(edit @decoder, @offset, proof_only(@index))
   @index += 1
@@ -329,6 +345,9 @@ pub fn ByteList.prefix_range(self, prefix: [u8]) -> IndexRange fails NotSorted {
     }
   }
 
+  claim decoded_bytes() <= 2 * @work_limit
+  claim ByteList.entry_in_full.calls.size <= 2 * halvings(@restarts.size)
+  claim never uses record.read except [Decoder.advance, ByteList.entry_in_full]
   claim never panics
 
   if not @is_sorted { fail NotSorted {} }
@@ -344,15 +363,22 @@ fn ByteList.count_while(self, passes: pure fn([u8]) -> Bool) -> Size {
   claim result <= @size
   claim result == 0 or passes(@entries[result - 1])
   claim result == @size or not passes(@entries[result])
+  claim decoded_bytes() <= @work_limit
+  claim ByteList.entry_in_full.calls.size <= halvings(@restarts.size)
 
-  passing = @restarts.partition_point(restart => passes(@entry_in_full(restart)))
+  passing = @count_restarts_while(passes)
   if passing == 0 { return 0 }
 
   start = @restarts[passing - 1].index
   end = if passing < @restarts.size { @restarts[passing].index } else { @size }
+  prove every i in start..end { @offset(i + 1) - @offset(start) <= @work_limit } by {
+    work_is_span(@entries, @is_restart, start, i)
+  }
+
   var decoder = Decoder.new(), offset = @restarts[passing - 1].offset
   for index in start..end {
     invariant offset == @offset(index)
+    invariant decoded_bytes() == offset - @offset(start) and decoded_bytes() <= @work_limit
     invariant index == start
       or (decoder.entry() == @entries[index - 1] and passes(@entries[index - 1]))
 
@@ -363,11 +389,36 @@ fn ByteList.count_while(self, passes: pure fn([u8]) -> Bool) -> Size {
   end
 }
 
+// The same for the restart points alone. This is `partition_point`, written out because a proof
+// can't count the calls that that makes.
+fn ByteList.count_restarts_while(self, passes: pure fn([u8]) -> Bool) -> Size {
+  claim result <= @restarts.size
+  claim result == 0 or passes(@entries[@restarts[result - 1].index])
+  claim result == @restarts.size or not passes(@entries[@restarts[result].index])
+  claim ByteList.entry_in_full.calls.size <= halvings(@restarts.size)
+
+  var low = 0, high = @restarts.size
+  while low < high {
+    invariant 0 <= low <= high <= @restarts.size
+    invariant low == 0 or passes(@entries[@restarts[low - 1].index])
+    invariant high == @restarts.size or not passes(@entries[@restarts[high].index])
+    invariant ByteList.entry_in_full.calls.size + halvings(high - low) <= halvings(@restarts.size)
+
+    middle = (low + high) / 2
+    if passes(@entry_in_full(@restarts[middle])) { low = middle + 1 } else { high = middle }
+  }
+
+  low
+}
+
 // The claims above are written in terms of these definitions.
 
 spec fn is_in_order(entries: [[u8]]) -> Bool {
   every i in 1..entries.size { not entries[i].less(entries[i - 1]) }
 }
+
+// The most items that a binary search looks at.
+spec fn halvings(count: Size) -> Int { u64(count).bit_width() }
 
 // The size of the longest prefix that two entries have in common.
 spec fn common_size(a: [u8], b: [u8]) -> Int {
