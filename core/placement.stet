@@ -3,6 +3,8 @@
 // Restarting only when the limit forces it isn't enough. A restart costs the bytes that its entry
 // would have shared, so an earlier one, where little is shared, is often cheaper.
 
+import cost
+
 part proofs/placement
 
 // The size of an entry's record when it's written in full, and as a change from the entry before.
@@ -64,6 +66,7 @@ pub fn choose_restarts(sizes: [RecordSizes], work_limit: Int, overhead: Size) ->
   }
 
   claim terminates
+  claim cost.steps() <= 40 * sizes.size + 40
 
   (last_restarts, least) = best_last_restarts(sizes, work_limit, overhead)
   var is_restart = List.filled(sizes.size, false), end = sizes.size
@@ -72,6 +75,7 @@ pub fn choose_restarts(sizes: [RecordSizes], work_limit: Int, overhead: Size) ->
     invariant every i in 0..end { not is_restart[i] }
     invariant end == sizes.size or is_restart[end]
     invariant is_traced(is_restart, last_restarts, end)
+    invariant cost.steps() <= 38 * sizes.size + 40 - end
 
     end = last_restarts[end - 1]
     is_restart[end] = true
@@ -100,6 +104,7 @@ fn best_last_restarts(
   proved require is_consistent(sizes), every size in sizes { size.full <= work_limit }
 
   claim is_solved(sizes, work_limit, overhead, result.0, result.1, sizes.size)
+  claim cost.steps() <= 30 * sizes.size + 30
 
   spec var least: List<Int> = [0]
   var last_restarts = List<Size>(), total_changes = 0, least_added = 0
@@ -113,6 +118,9 @@ fn best_last_restarts(
     invariant is_window(sizes, work_limit, overhead, least, window.items(), index, total_changes)
     invariant index == 0 or (window.size > 0 and window[window.size - 1].index == index - 1)
 
+    // Each candidate in the window has paid for the step that will remove it.
+    invariant cost.steps() + window.size <= 30 * index + 30
+
     repeated = size.full - size.change
     candidate = Candidate {
       index,
@@ -122,6 +130,7 @@ fn best_last_restarts(
 
     while not window.is_empty() and window[window.size - 1].added_size >= candidate.added_size {
       invariant is_window(sizes, work_limit, overhead, least, window.items(), index, total_changes)
+      invariant cost.steps() + window.size <= 30 * index + 31
       invariant every j in 0..index {
         if (window.size == 0 or window[window.size - 1].index < j)
             and total_changes - skipped(sizes, j) <= work_limit {
@@ -138,6 +147,7 @@ fn best_last_restarts(
     // This stops at the newest candidate at the latest, since every entry fits when it's in full.
     while total_changes - window[0].skipped_work > work_limit {
       invariant window.size > 0 and window[window.size - 1].index == index
+      invariant cost.steps() + window.size <= 30 * index + 45
       invariant is_window(
         sizes,
         work_limit,
