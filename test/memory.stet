@@ -1,0 +1,52 @@
+// Checks `stored_size` against the memory that the runtime says a list holds.
+import prefixlist { LimitTooLow, StringList, SymbolList }
+import runtime
+import tasks
+import ../bench/samples
+
+// The runtime counts small blocks a batch at a time, which added up to 15 KB in trials, whatever
+// the list's size. Each list here is over 1.5 MB.
+const allowance = 32 << 10
+
+// The memory that a list held while it was alive, and what it said that it held.
+data Sizes { held: Int, stored: Int }
+
+fn memory_left() -> Int {
+  runtime.read(:memory_left) else panic("this task has a memory limit")
+}
+
+fn check(name: Str, measure: concurrent fn() -> Sizes fails LimitTooLow) {
+  // Only a task with a limit of its own has its memory counted as it goes, and not by sampling.
+  sizes = tasks.isolated(limits: tasks.Limits { memory: 1 << 30 }, () => measure())
+  Console.print("{name}: holds {sizes.held} bytes, and its stored_size is {sizes.stored}")
+  if not (sizes.stored <= sizes.held <= sizes.stored + allowance) { panic("the sizes differ") }
+}
+
+fn check_strings(name: Str, entries: [Text], work_limit: Size) {
+  check(name, () => {
+    before = memory_left()
+    list = StringList.new(entries, work_limit)
+    held = before - memory_left()
+
+    // Reading the list afterward stops the compiler from freeing any of it early.
+    if list.iter().list() != entries { panic("the entries differ") }
+    Sizes { held, stored: list.stored_size() }
+  })
+}
+
+fn check_symbols(name: Str, entries: [List<Char>], work_limit: Size) {
+  check(name, () => {
+    before = memory_left()
+    list = SymbolList.new(entries, work_limit)
+    held = before - memory_left()
+    if list.iter().list() != entries { panic("the entries differ") }
+    Sizes { held, stored: list.stored_size() }
+  })
+}
+
+fn main() {
+  check_strings("paths", samples.paths(100_000), 256)
+  check_strings("one restart", samples.words(300_000), 1 << 56)
+  check_strings("a restart for each entry", List.filled(150_000, "same"), 6)
+  check_symbols("symbols", samples.words(150_000).map(word => word.char_list()), 256)
+}
