@@ -34,6 +34,7 @@ pub fn StringList.new(entries: [Str], work_limit: Size) -> StringList fails Limi
   }
 
   claim fails == any entry in entries { record.size_of(0, entry.size) > work_limit }
+  claim never panics
 
   bytes = ByteList.new(entries.map(entry => entry.bytes), work_limit)
   StringList { size: bytes.size, is_sorted: bytes.is_sorted, bytes }
@@ -57,6 +58,7 @@ pub fn StringList.iter(self, start: Int = 0) -> StringEntries {
   require 0 <= start <= @size
 
   claim result.remaining() == @entries()[start..]
+  claim never panics
 
   @iter_range(start, @size)
 }
@@ -66,6 +68,7 @@ pub fn StringList.iter_range(self, start: Int, end: Int) -> StringEntries {
   require 0 <= start <= end <= @size
 
   claim result.remaining() == @entries()[start..end]
+  claim never panics
 
   StringEntries { bytes: @bytes.iter_range(start, end) }
 }
@@ -80,6 +83,8 @@ pub fn StringList.prefix_range(self, prefix: Str) -> IndexRange fails NotSorted 
     }
   }
 
+  claim never panics
+
   @bytes.prefix_range(prefix)
 }
 
@@ -93,6 +98,7 @@ pub fn StringList.restart_points(self) -> List<Size> { @bytes.restart_points() }
 pub fn StringList.lookup_work(self, index: Int) -> Size? { @bytes.lookup_work(index) }
 
 pub type StringEntries { bytes: ByteEntries }
+  claim every entry in @bytes.remaining() { is_utf8(entry) }
 
 // The bytes of each entry that it has yet to give.
 pub spec fn StringEntries.remaining(self) -> [List<u8>] { @bytes.remaining() }
@@ -104,6 +110,8 @@ pub StringEntries is Iterator {
     } else {
       (old self).remaining().size == 0 and @remaining().size == 0
     }
+
+    claim never panics
 
     as_text(try @bytes.next())
   }

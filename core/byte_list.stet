@@ -53,6 +53,7 @@ pub fn ByteList.new(entries: [[u8]], work_limit: Size) -> ByteList fails LimitTo
   }
 
   claim fails == any i in 0..entries.size { record_size(entries, i, true) > work_limit }
+  claim never panics
 
   sizes = List.filled_by(entries.size, index => record_sizes(entries, index))
   proof sizes_are_consistent(entries, sizes)
@@ -228,6 +229,7 @@ fn ByteList.restart_for(self, index: Size) -> Restart {
 pub fn ByteList.lookup_work(self, index: Int) -> Size? {
   claim (result is not none) == (0 <= index < @size)
   claim if result is some(bytes) { bytes == @work(index) and bytes <= @work_limit }
+  claim never panics
 
   if not (0 <= index < @size) { return none }
   var decoder = Decoder.new()
@@ -271,6 +273,7 @@ pub fn ByteList.iter(self, start: Int = 0) -> Entries {
 
   claim result.remaining() == @entries[start..]
   claim decoded_bytes() + result.next_work() <= @work_limit
+  claim never panics
 
   @iter_range(start, @size)
 }
@@ -286,6 +289,7 @@ pub fn ByteList.iter_range(self, start: Int, end: Int) -> Entries {
   claim decoded_bytes() + result.next_work() <= @work_limit
   claim never uses record.read except [Decoder.advance]
   claim cost.steps() <= 4 * @work_limit + 200
+  claim never panics
 
   restart = if start == end { Restart { index: start, offset: 0 } } else { @restart_for(start) }
   var entries = Entries {
@@ -317,6 +321,7 @@ pub Entries is Iterator {
 
     claim decoded_bytes() == (old self).next_work()
     claim never uses record.read except [Decoder.advance]
+    claim never panics
 
     if not @advance() { return none }
     copy @decoder.entry()

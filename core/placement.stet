@@ -43,13 +43,14 @@ pub spec fn is_consistent(sizes: [RecordSizes]) -> Bool {
   every i in 1..sizes.size { sizes[i].full <= sizes[i - 1].full + sizes[i].change }
 }
 
-// An entry that could be the last restart point so far.
+// An entry that could be the last restart point so far. Entries may borrow the same bytes, so a
+// total over all of them needn't fit in an Int.
 data Candidate {
   index: Size,
   // The least that restart points add to the size, if this entry is the last of them.
-  added_size: Int,
+  added_size: i128,
   // A lookup that starts here does work equal to the total of all changes so far, less this.
-  skipped_work: Int,
+  skipped_work: i128,
 }
 
 // Returns whether each entry is a restart point. Each one takes `overhead` bytes besides its
@@ -100,14 +101,15 @@ fn best_last_restarts(
   sizes: [RecordSizes],
   work_limit: Int,
   overhead: Size,
-) -> (List<Size>, ProofOnly<List<Int>>) {
+) -> (List<Size>, ProofOnly<List<i128>>) {
   proved require is_consistent(sizes), every size in sizes { size.full <= work_limit }
 
   claim is_solved(sizes, work_limit, overhead, result.0, result.1, sizes.size)
   claim cost.steps() <= 30 * sizes.size + 30
+  claim never panics
 
   spec var least: List<Int> = [0]
-  var last_restarts = List<Size>(), total_changes = 0, least_added = 0
+  var last_restarts = List<Size>(), total_changes: i128 = 0, least_added: i128 = 0
 
   // The candidates that are within the limit, oldest first. Each is cheaper than those after it,
   // since one that's both older and no cheaper than another is never needed.
@@ -117,6 +119,7 @@ fn best_last_restarts(
     invariant total_changes == changes(sizes, index) and least_added == least[index]
     invariant is_window(sizes, work_limit, overhead, least, window.items(), index, total_changes)
     invariant index == 0 or (window.size > 0 and window[window.size - 1].index == index - 1)
+    invariant every i in 0..=index { -(i << 58) <= least[i] <= i << 58 }
 
     // Each candidate in the window has paid for the step that will remove it.
     invariant cost.steps() + window.size <= 30 * index + 30

@@ -30,6 +30,11 @@ test "it restarts before it has to, where that's cheaper" {
   expect choose_restarts(sizes, 24, 16) == [true, false, true, false]
 }
 
+test "the totals may be too large for an Int" {
+  sizes = List.filled(300, RecordSizes { full: 1 << 56, change: 1 << 56 })
+  expect choose_restarts(sizes, 1 << 56, 16) == List.filled(300, true)
+}
+
 type Small = Int where 0 <= it <= 12
 type Shapes = List<(Small, Small)> where it.size <= 10
 
