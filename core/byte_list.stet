@@ -30,6 +30,7 @@ pub type ByteList {
   claim @is_sorted == is_in_order(@entries)
   claim @records == encoded(@entries, @is_restart, @size)
   claim are_restarts(@entries, @is_restart, @restarts, @size)
+  claim @stored_size() == total_size(@entries, @is_restart, @size)
 
 // An entry takes more work than the limit even when it's written in full. `index` is the first of
 // the longest entries, and `needed` is the lowest limit that the list can be built with.
@@ -53,6 +54,7 @@ pub fn ByteList.new(entries: [[u8]], work_limit: Size) -> ByteList fails LimitTo
   }
 
   claim fails == any i in 0..entries.size { record_size(entries, i, true) > work_limit }
+  claim if fails LimitTooLow { index, needed } { is_first_longest(entries, index, needed) }
   claim never panics
 
   sizes = List.filled_by(entries.size, index => record_sizes(entries, index))
@@ -239,7 +241,21 @@ pub fn ByteList.lookup_work(self, index: Int) -> Size? {
 }
 
 // The indexes of the entries that lookups start from.
-pub fn ByteList.restart_points(self) -> List<Size> { @restarts.map(restart => restart.index) }
+pub fn ByteList.restart_points(self) -> List<Size> {
+  claim every i in 1..result.size { result[i - 1] < result[i] }
+  claim every index in result { index < @size }
+  claim every index in 0..@size { result.has(index) == @is_restart[index] }
+
+  prove every index in 0..@size {
+    if @is_restart[index] {
+      any restart in @restarts { restart.index == index }
+    }
+  } by {
+    is_listed(self, index, @restarts.size - 1)
+  }
+
+  @restarts.map(restart => restart.index)
+}
 
 // The bytes of memory that the list holds.
 pub fn ByteList.stored_size(self) -> Int { @records.size + restart_size * @restarts.size }
@@ -462,6 +478,15 @@ spec fn record_size(entries: [[u8]], i: Int, is_restart: Bool) -> Int {
 
   shared = stored_shared(entries, i, is_restart)
   record.size_of(shared, entries[i].size - shared)
+}
+
+// Whether an entry's full record takes `size` bytes, no other takes more, and none before it as
+// many.
+pub spec fn is_first_longest(entries: [[u8]], index: Int, size: Int) -> Bool {
+  0 <= index < entries.size
+    and record_size(entries, index, true) == size
+    and (every i in 0..index { record_size(entries, i, true) < size })
+    and every i in index..entries.size { record_size(entries, i, true) <= size }
 }
 
 // The records of the first `count` entries.

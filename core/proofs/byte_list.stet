@@ -64,6 +64,19 @@ proof fn is_readable(list: ByteList, i: Int) {
   record.reads_back(list.records, list.offset(i), shared, list.entries[i][shared..])
 }
 
+// A restart point that comes before the table's row `last + 1` is in one of the rows up to `last`.
+proof fn is_listed(list: ByteList, i: Int, last: Int) {
+  require 0 <= i < list.size, 0 <= last < list.restarts.size
+  require last + 1 == list.restarts.size or i < list.restarts[last + 1].index
+  decreases last
+
+  claim if list.is_restart[i] {
+    any restart in list.restarts { restart.index == i }
+  }
+
+  if i < list.restarts[last].index { is_listed(list, i, last - 1) }
+}
+
 // A lookup's work is the distance from its restart point to the end of its record.
 proof fn work_is_span(entries: [[u8]], is_restart: [Bool], restart: Int, i: Int) {
   require 0 <= restart <= i < entries.size, is_restart.size == entries.size, is_restart[restart]
