@@ -6,8 +6,9 @@
 
 pub module
 
-import ./core/byte_list
-import ./core/record
+import cost
+import ./core/byte_list { are_indexes_of, is_first_longest, is_in_order, respects, total_size }
+import ./core/record { decoded_bytes }
 import ./core/symbol
 
 // A list of byte strings. The other lists are built on it, and have the same methods.
@@ -20,6 +21,7 @@ pub type NotSorted = byte_list.NotSorted
 
 pub type StringList { pub readonly size: Size, pub readonly is_sorted: Bool, bytes: ByteList }
   claim @size == @bytes.size and @is_sorted == @bytes.is_sorted
+  claim @is_sorted == is_in_order(@bytes.entries)
   claim every entry in @bytes.entries { is_utf8(entry) }
 
 // The bytes of each entry that the list was built from.
@@ -27,13 +29,23 @@ pub spec fn StringList.entries(self) -> [List<u8>] { @bytes.entries }
 
 // Builds the smallest list in which no lookup goes through more than `work_limit` stored bytes.
 pub fn StringList.new(entries: [Str], work_limit: Size) -> StringList fails LimitTooLow {
+  spec as_bytes = entries.map(entry => entry.bytes)
+
   claim if succeeds {
     result.size == entries.size
       and result.bytes.work_limit == work_limit
       and every i, entry in entries { result.entries()[i] == entry.bytes }
   }
 
+  // No other placement within the limit is smaller, and it fails only if there's no such placement.
+  claim every other: List<Bool> {
+    if respects(as_bytes, other, work_limit) {
+      succeeds and result.stored_size() <= total_size(as_bytes, other, entries.size)
+    }
+  }
+
   claim fails == any entry in entries { record.size_of(0, entry.size) > work_limit }
+  claim if fails LimitTooLow { index, needed } { is_first_longest(as_bytes, index, needed) }
   claim never panics
 
   bytes = ByteList.new(entries.map(entry => entry.bytes), work_limit)
@@ -48,6 +60,9 @@ pub fn StringList.get(self, index: Int) -> Text? {
     result is none
   }
 
+  claim decoded_bytes() <= @bytes.work_limit
+  claim decoded_bytes() == if 0 <= index < @size { @bytes.work(index) } else { 0 }
+  claim cost.steps() <= 6 * @bytes.work_limit + 250
   claim never panics
 
   as_text(try @bytes.get(index))
@@ -58,6 +73,7 @@ pub fn StringList.iter(self, start: Int = 0) -> StringEntries {
   require 0 <= start <= @size
 
   claim result.remaining() == @entries()[start..]
+  claim decoded_bytes() + result.bytes.next_work() <= @bytes.work_limit
   claim never panics
 
   @iter_range(start, @size)
@@ -68,6 +84,7 @@ pub fn StringList.iter_range(self, start: Int, end: Int) -> StringEntries {
   require 0 <= start <= end <= @size
 
   claim result.remaining() == @entries()[start..end]
+  claim decoded_bytes() + result.bytes.next_work() <= @bytes.work_limit
   claim never panics
 
   StringEntries { bytes: @bytes.iter_range(start, end) }
@@ -80,22 +97,37 @@ pub fn StringList.prefix_range(self, prefix: Str) -> IndexRange fails NotSorted 
   claim if succeeds {
     result.end <= @size and every i, entry in @entries() {
       entry.starts_with(prefix.bytes) == (result.start <= i < result.end)
+        and entry.less(prefix.bytes) == (i < result.start)
     }
   }
 
+  claim decoded_bytes() <= 2 * @bytes.work_limit
   claim never panics
 
   @bytes.prefix_range(prefix)
 }
 
 // The bytes of memory that the list holds.
-pub fn StringList.stored_size(self) -> Int { @bytes.stored_size() }
+pub fn StringList.stored_size(self) -> Int {
+  claim result == total_size(@entries(), @bytes.is_restart, @size)
+
+  @bytes.stored_size()
+}
 
 // The indexes of the entries that lookups start from.
-pub fn StringList.restart_points(self) -> List<Size> { @bytes.restart_points() }
+pub fn StringList.restart_points(self) -> List<Size> {
+  claim are_indexes_of(result, @bytes.is_restart)
+
+  @bytes.restart_points()
+}
 
 // The number of stored bytes that `get` goes through for an index, or none if it has no entry.
-pub fn StringList.lookup_work(self, index: Int) -> Size? { @bytes.lookup_work(index) }
+pub fn StringList.lookup_work(self, index: Int) -> Size? {
+  claim (result is not none) == (0 <= index < @size)
+  claim if result is some(work) { work == @bytes.work(index) and work <= @bytes.work_limit }
+
+  @bytes.lookup_work(index)
+}
 
 pub type StringEntries { bytes: ByteEntries }
   claim every entry in @bytes.remaining() { is_utf8(entry) }
@@ -111,6 +143,7 @@ pub StringEntries is Iterator {
       (old self).remaining().size == 0 and @remaining().size == 0
     }
 
+    claim decoded_bytes() == (old self).bytes.next_work()
     claim never panics
 
     as_text(try @bytes.next())

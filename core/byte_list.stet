@@ -23,7 +23,7 @@ pub type ByteList {
   // What the list was built from, and where it restarts. These take no memory.
   pub readonly entries: ProofOnly<List<List<u8>>>,
   pub readonly work_limit: ProofOnly<Size>,
-  is_restart: ProofOnly<List<Bool>>,
+  pub readonly is_restart: ProofOnly<List<Bool>>,
 }
   claim @entries.size == @size and respects(@entries, @is_restart, @work_limit)
   claim every entry in @entries { entry.size <= 1 << 48 }  // As any real list's size is.
@@ -151,6 +151,7 @@ pub fn ByteList.get(self, index: Int) -> List<u8>? {
 
   // All that it does, and not just the decoding, is bounded however long the list is.
   claim cost.steps() <= 4 * @work_limit + 200
+  claim if result is some(entry) { entry.size <= @work_limit }
 
   if not (0 <= index < @size) { return none }
   var decoder = Decoder.new()
@@ -242,9 +243,7 @@ pub fn ByteList.lookup_work(self, index: Int) -> Size? {
 
 // The indexes of the entries that lookups start from.
 pub fn ByteList.restart_points(self) -> List<Size> {
-  claim every i in 1..result.size { result[i - 1] < result[i] }
-  claim every index in result { index < @size }
-  claim every index in 0..@size { result.has(index) == @is_restart[index] }
+  claim are_indexes_of(result, @is_restart)
 
   prove every index in 0..@size {
     if @is_restart[index] {
@@ -446,7 +445,7 @@ fn ByteList.count_restarts_while(self, passes: pure fn([u8]) -> Bool) -> Size {
 
 // The claims above are written in terms of these definitions.
 
-spec fn is_in_order(entries: [[u8]]) -> Bool {
+pub spec fn is_in_order(entries: [[u8]]) -> Bool {
   every i in 1..entries.size { not entries[i].less(entries[i - 1]) }
 }
 
@@ -521,20 +520,27 @@ pub spec fn ByteList.work(self, i: Int) -> Int {
 }
 
 // Whether every entry has a restart point to start from, and is within the limit.
-spec fn respects(entries: [[u8]], is_restart: [Bool], work_limit: Int) -> Bool {
+pub spec fn respects(entries: [[u8]], is_restart: [Bool], work_limit: Int) -> Bool {
   is_restart.size == entries.size
     and (entries.size == 0 or is_restart[0])
     and every i in 0..entries.size { work(entries, is_restart, i) <= work_limit }
 }
 
 // The memory that the first `count` entries take.
-spec fn total_size(entries: [[u8]], is_restart: [Bool], count: Int) -> Int {
+pub spec fn total_size(entries: [[u8]], is_restart: [Bool], count: Int) -> Int {
   require 0 <= count <= entries.size, count <= is_restart.size
 
   if count == 0 { return 0 }
   total_size(entries, is_restart, count - 1)
     + record_size(entries, count - 1, is_restart[count - 1])
     + if is_restart[count - 1] { restart_size } else { 0 }
+}
+
+// Whether `indexes` has just the indexes of the restart points, in order.
+pub spec fn are_indexes_of(indexes: [Size], is_restart: [Bool]) -> Bool {
+  (every i in 1..indexes.size { indexes[i - 1] < indexes[i] })
+    and (every index in indexes { index < is_restart.size })
+    and every index in 0..is_restart.size { indexes.has(index) == is_restart[index] }
 }
 
 // Whether `restarts` has just the restart points among the first `count` entries, in order.
