@@ -1,4 +1,5 @@
 import prefixlist { IndexRange, LimitTooLow, NotSorted, Symbol, SymbolList }
+import runtime
 import sim
 import tasks
 
@@ -69,17 +70,46 @@ Careless is Symbol {
   fn from_code(code: u64) -> Careless { Careless { number: u16(code) } }
 }
 
-fn building_panics(symbol: Careless) -> Bool {
-  _ = tasks.isolated(() => SymbolList<Careless>.new([[symbol]], 9).size) catch tasks.StopReport(_) {
-    return true
-  }
+// Has only one value, so any width would hold its code.
+data Only<bytes> {}
 
-  false
+Only<bytes> is Symbol {
+  width = bytes
+
+  fn code(self) -> u64 { 0 }
+  fn from_code(_code: u64) -> Only<bytes> { Only {} }
 }
 
-test "a symbol that wouldn't come back is never stored" {
-  sim.allow_panics(2)
-  expect not building_panics(Careless { number: 255 })
-  expect building_panics(Careless { number: 256 })
-  expect building_panics(Careless { number: 1, is_marked: true })
+// The message that a call panics with, or none if it doesn't.
+fn panic_of(call: concurrent fn() -> Int fails LimitTooLow | NotSorted) -> Text? {
+  _ = tasks.isolated(() => call()) catch tasks.StopReport(_) { return runtime.last_stop()?.message }
+  none
+}
+
+fn building_panic<T: Symbol + Copy>(symbol: T) -> Text? {
+  panic_of(() => SymbolList<T>.new([[symbol]], 99).size)
+}
+
+fn searching_panic<T: Symbol + Copy>(symbol: T) -> Text? {
+  panic_of(() => SymbolList<T>.new([], 99).prefix_range([symbol]).end)
+}
+
+fn expect_panic<T: Symbol + Copy>(symbol: T, message: Text?) {
+  expect building_panic(symbol) == message and searching_panic(symbol) == message
+}
+
+test "a symbol that wouldn't come back is never stored or searched for" {
+  sim.allow_panics(4)
+  expect_panic(Careless { number: 255 }, none)
+  expect_panic(Careless { number: 256 }, "a Symbol's code has to fit in its width")
+  expect_panic(Careless { number: 1, is_marked: true }, "a Symbol's from_code has to undo its code")
+}
+
+test "a width has to be from 1 to 8" {
+  sim.allow_panics(4)
+  message = "a Symbol's width has to be from 1 to 8"
+  expect_panic(Only<0> {}, message)
+  expect_panic(Only<1> {}, none)
+  expect_panic(Only<8> {}, none)
+  expect_panic(Only<9> {}, message)
 }
