@@ -163,21 +163,43 @@ pub type SymbolList<T: Symbol> {
   pub readonly size: Size,
   pub readonly is_sorted: Bool,
   bytes: ByteList,
+  // What the list was built from. It takes no memory.
+  pub readonly entries: ProofOnly<List<List<T>>>,
 }
+  claim @size == @bytes.size and @is_sorted == @bytes.is_sorted
+  claim symbol.are_encodings(@bytes.entries, @entries)
 
 // Builds the smallest list in which no lookup goes through more than `work_limit` stored bytes.
 pub fn SymbolList.new(entries: [List<T>], work_limit: Size) -> SymbolList<T> fails LimitTooLow {
+  claim if succeeds {
+    result.entries == entries and result.bytes.work_limit == work_limit
+  }
+
   encoded = entries.map(entry => symbol.encode(entry))
   bytes = ByteList.new(encoded.map(entry => entry[..]), work_limit)
-  SymbolList { size: bytes.size, is_sorted: bytes.is_sorted, bytes }
+  SymbolList { size: bytes.size, is_sorted: bytes.is_sorted, bytes, entries: proof_only(entries) }
 }
 
 // Returns the entry at an index, or none if there isn't one.
-pub fn SymbolList.get(self, index: Int) -> List<T>? { symbol.decode<T>(try @bytes.get(index)) }
+pub fn SymbolList.get(self, index: Int) -> List<T>? {
+  claim if 0 <= index < @size {
+    result is some(entry) and entry == @entries[index]
+  } else {
+    result is none
+  }
+
+  claim never panics
+
+  bytes = try @bytes.get(index)
+  symbol.decode<T>(bytes, proof_only(@entries[index]))
+}
 
 // Iterates from the entry at `start` to the last one.
 pub fn SymbolList.iter(self, start: Int = 0) -> SymbolEntries<T> {
   require 0 <= start <= @size
+
+  claim result.remaining() == @entries[start..]
+  claim never panics
 
   @iter_range(start, @size)
 }
@@ -186,7 +208,10 @@ pub fn SymbolList.iter(self, start: Int = 0) -> SymbolEntries<T> {
 pub fn SymbolList.iter_range(self, start: Int, end: Int) -> SymbolEntries<T> {
   require 0 <= start <= end <= @size
 
-  SymbolEntries { bytes: @bytes.iter_range(start, end) }
+  claim result.remaining() == @entries[start..end]
+  claim never panics
+
+  SymbolEntries { bytes: @bytes.iter_range(start, end), entries: proof_only(@entries[start..end]) }
 }
 
 // Finds the entries that begin with a prefix. If there are none, the range is empty, and is where
@@ -204,8 +229,25 @@ pub fn SymbolList.restart_points(self) -> List<Size> { @bytes.restart_points() }
 // The number of stored bytes that `get` goes through for an index, or none if it has no entry.
 pub fn SymbolList.lookup_work(self, index: Int) -> Size? { @bytes.lookup_work(index) }
 
-pub type SymbolEntries<T: Symbol> { bytes: ByteEntries }
+pub type SymbolEntries<T: Symbol> { bytes: ByteEntries, entries: ProofOnly<List<List<T>>> }
+  claim symbol.are_encodings(@bytes.remaining(), @entries)
+
+// The entries that it has yet to give.
+pub spec fn SymbolEntries.remaining(self) -> [List<T>] { @entries }
 
 pub SymbolEntries<T> is Iterator {
-  fn next(edit self) -> List<T>? { symbol.decode<T>(try @bytes.next()) }
+  fn next(edit self) -> List<T>? {
+    claim if result is some(entry) {
+      (old self).remaining() == [entry] + @remaining()
+    } else {
+      (old self).remaining().size == 0 and @remaining().size == 0
+    }
+
+    claim never panics
+
+    bytes = try @bytes.next()
+    entry = symbol.decode<T>(bytes, proof_only(@entries[0]))
+    @entries = proof_only(@entries[1..])
+    entry
+  }
 }

@@ -1,6 +1,8 @@
 // Writes sequences of symbols as bytes. Each symbol is its code, in a fixed number of bytes with
 // the highest first, so the bytes sort and share prefixes just as the sequences do.
 
+part proofs/symbol
+
 // A value that can be numbered. Sequences are sorted by their symbols' codes.
 pub trait Symbol: Equal + Owned {
   // How many bytes a code takes, from 1 to 8.
@@ -78,23 +80,74 @@ pub Char is Symbol {
 
 // A mistake in a user's own Symbol would make entries come back wrong, so it's caught here.
 pub fn encode<T: Symbol>(symbols: [T]) -> List<u8> {
+  claim result == encoding(symbols) and are_storable(symbols)
+
   if not (1 <= T.width <= 8) { panic("a Symbol's width has to be from 1 to 8") }
   var bytes = List<u8>()
   bytes.reserve_exact(symbols.size * T.width)
-  for symbol in symbols {
+  for index, symbol in symbols {
+    invariant bytes == encoding(symbols[..index]) and are_storable(symbols[..index])
+
     code = symbol.code()
     if code.bit_width() > 8 * T.width { panic("a Symbol's code has to fit in its width") }
     if T.from_code(code) != symbol { panic("a Symbol's from_code has to undo its code") }
+    proof low_bytes(code, T.width)
     bytes.extend(code.be_bytes()[8 - T.width..])
   }
 
   bytes
 }
 
-pub fn decode<T: Symbol>(bytes: [u8]) -> List<T> {
+// Gives back the symbols that the bytes were written from.
+pub fn decode<T: Symbol>(bytes: [u8], symbols: ProofOnly<List<T>>) -> List<T> {
+  proved require are_storable(symbols) and bytes == encoding(symbols)
+
+  claim result == symbols
+  claim never panics
+
+  proof codes_read_back(codes(symbols), T.width)
   List.filled_by(bytes.size / T.width, index => {
-    var code: u64 = 0
-    for byte in bytes.chunk(index, T.width) { code = code * 256 + byte }
+    code = read_code(bytes.chunk(index, T.width))
+    prove code == symbols[index].code()
     T.from_code(code)
   })
+}
+
+inline fn read_code(bytes: [u8]) -> u64 {
+  proved require bytes.size <= 8
+
+  claim result == big_endian(bytes)
+
+  var code: u64 = 0
+  for index, byte in bytes {
+    invariant code == big_endian(bytes[..index])
+
+    code = code * 256 + byte
+  }
+
+  code
+}
+
+// The claims above are written in terms of these definitions.
+
+pub spec fn codes<T: Symbol>(symbols: [T]) -> [u64] { symbols.map(symbol => symbol.code()) }
+
+spec fn packed(codes: [u64], width: Int) -> [u8] {
+  require width >= 0
+
+  codes.flat_map(code => big_endian_bytes(code, width))
+}
+
+pub spec fn encoding<T: Symbol>(symbols: [T]) -> [u8] { packed(codes(symbols), T.width) }
+
+// Whether the symbols pass the checks in `encode`.
+pub spec fn are_storable<T: Symbol>(symbols: [T]) -> Bool {
+  1 <= T.width <= 8 and every symbol in symbols {
+    symbol.code() < pow256(T.width) and T.from_code(symbol.code()) == symbol
+  }
+}
+
+pub spec fn are_encodings<T: Symbol>(stored: [[u8]], entries: [List<T>]) -> Bool {
+  stored.size == entries.size
+    and every i, entry in entries { are_storable(entry) and stored[i] == encoding(entry) }
 }

@@ -1,0 +1,26 @@
+// Generic code is only proved for the types that it's given. This gives SymbolList each symbol type
+// that comes with the package.
+import ./prefixlist { LimitTooLow, Symbol, SymbolList }
+
+// Builds a list, and reads an entry back in each way.
+fn comes_back<T: Symbol>(entries: [List<T>], work_limit: Size, index: Size) -> Bool {
+  require index < entries.size
+
+  claim if succeeds { result }
+
+  list = SymbolList<T>.new(entries, work_limit)
+  var rest = list.iter(index)
+  list.get(index) == entries[index] and rest.next() == entries[index]
+}
+
+pub fn for_each_type(work_limit: Size) -> Bool fails LimitTooLow {
+  comes_back<u8>([[]], work_limit, 0)
+    and comes_back<u16>([[]], work_limit, 0)
+    and comes_back<u32>([[]], work_limit, 0)
+    and comes_back<u64>([[]], work_limit, 0)
+    and comes_back<i8>([[]], work_limit, 0)
+    and comes_back<i16>([[]], work_limit, 0)
+    and comes_back<i32>([[]], work_limit, 0)
+    and comes_back<Int>([[]], work_limit, 0)
+    and comes_back<Char>([[]], work_limit, 0)
+}
