@@ -168,6 +168,7 @@ pub type SymbolList<T: Symbol> {
 }
   claim @size == @bytes.size and @is_sorted == @bytes.is_sorted
   claim symbol.are_encodings(@bytes.entries, @entries)
+  claim @is_sorted == symbol.is_in_order<T>(@entries)
 
 // Builds the smallest list in which no lookup goes through more than `work_limit` stored bytes.
 pub fn SymbolList.new(entries: [List<T>], work_limit: Size) -> SymbolList<T> fails LimitTooLow {
@@ -177,6 +178,7 @@ pub fn SymbolList.new(entries: [List<T>], work_limit: Size) -> SymbolList<T> fai
 
   encoded = entries.map(entry => symbol.encode(entry))
   bytes = ByteList.new(encoded.map(entry => entry[..]), work_limit)
+  proof symbol.same_order(bytes.entries, entries)
   SymbolList { size: bytes.size, is_sorted: bytes.is_sorted, bytes, entries: proof_only(entries) }
 }
 
@@ -217,7 +219,17 @@ pub fn SymbolList.iter_range(self, start: Int, end: Int) -> SymbolEntries<T> {
 // Finds the entries that begin with a prefix. If there are none, the range is empty, and is where
 // the prefix would go.
 pub fn SymbolList.prefix_range(self, prefix: [T]) -> IndexRange fails NotSorted {
-  @bytes.prefix_range(symbol.encode(prefix))
+  claim fails == not symbol.is_in_order<T>(@entries)
+  claim if succeeds {
+    result.end <= @size and every i, entry in @entries {
+      prefix.is_prefix_of(entry) == (result.start <= i < result.end)
+        and symbol.precedes<T>(entry, prefix) == (i < result.start)
+    }
+  }
+
+  encoded = symbol.encode(prefix)
+  proof symbol.same_matches<T>(@bytes.entries, @entries, prefix)
+  @bytes.prefix_range(encoded)
 }
 
 // The bytes of memory that the list holds.

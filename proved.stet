@@ -1,8 +1,8 @@
 // Generic code is only proved for the types that it's given. This gives SymbolList each symbol type
 // that comes with the package.
-import ./prefixlist { LimitTooLow, Symbol, SymbolList }
+import ./prefixlist { LimitTooLow, NotSorted, Symbol, SymbolList }
 
-// Builds a list, and reads an entry back in each way.
+// Builds a list, and finds an entry again in each way.
 fn comes_back<T: Symbol>(entries: [List<T>], work_limit: Size, index: Size) -> Bool {
   require index < entries.size
 
@@ -10,10 +10,13 @@ fn comes_back<T: Symbol>(entries: [List<T>], work_limit: Size, index: Size) -> B
 
   list = SymbolList<T>.new(entries, work_limit)
   var rest = list.iter(index)
-  list.get(index) == entries[index] and rest.next() == entries[index]
+  found = list.prefix_range(entries[index])
+  list.get(index) == entries[index]
+    and rest.next() == entries[index]
+    and found.start <= index < found.end
 }
 
-pub fn for_each_type(work_limit: Size) -> Bool fails LimitTooLow {
+pub fn for_each_type(work_limit: Size) -> Bool fails LimitTooLow | NotSorted {
   comes_back<u8>([[]], work_limit, 0)
     and comes_back<u16>([[]], work_limit, 0)
     and comes_back<u32>([[]], work_limit, 0)

@@ -151,3 +151,14 @@ pub spec fn are_encodings<T: Symbol>(stored: [[u8]], entries: [List<T>]) -> Bool
   stored.size == entries.size
     and every i, entry in entries { are_storable(entry) and stored[i] == encoding(entry) }
 }
+
+// The first codes that differ decide, and a sequence comes before a longer one that it begins.
+spec fn codes_precede(a: [u64], b: [u64]) -> Bool {
+  b.size > 0 and (a.size == 0 or a[0] < b[0] or (a[0] == b[0] and codes_precede(a[1..], b[1..])))
+}
+
+pub spec fn precedes<T: Symbol>(a: [T], b: [T]) -> Bool { codes_precede(codes(a), codes(b)) }
+
+pub spec fn is_in_order<T: Symbol>(entries: [List<T>]) -> Bool {
+  every i in 1..entries.size { not precedes(entries[i], entries[i - 1]) }
+}
