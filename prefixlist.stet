@@ -172,9 +172,21 @@ pub type SymbolList<T: Symbol> {
 
 // Builds the smallest list in which no lookup goes through more than `work_limit` stored bytes.
 pub fn SymbolList.new(entries: [List<T>], work_limit: Size) -> SymbolList<T> fails LimitTooLow {
+  spec as_bytes = entries.map(entry => symbol.encoding(entry))
+
   claim if succeeds {
     result.entries == entries and result.bytes.work_limit == work_limit
   }
+
+  // No other placement within the limit is smaller, and it fails only if there's no such placement.
+  claim every other: List<Bool> {
+    if respects(as_bytes, other, work_limit) {
+      succeeds and result.stored_size() <= total_size(as_bytes, other, entries.size)
+    }
+  }
+
+  claim fails == any entry in as_bytes { record.size_of(0, entry.size) > work_limit }
+  claim if fails LimitTooLow { index, needed } { is_first_longest(as_bytes, index, needed) }
 
   encoded = entries.map(entry => symbol.encode(entry))
   bytes = ByteList.new(encoded.map(entry => entry[..]), work_limit)
@@ -190,6 +202,8 @@ pub fn SymbolList.get(self, index: Int) -> List<T>? {
     result is none
   }
 
+  claim decoded_bytes() <= @bytes.work_limit
+  claim decoded_bytes() == if 0 <= index < @size { @bytes.work(index) } else { 0 }
   claim never panics
 
   bytes = try @bytes.get(index)
@@ -201,6 +215,7 @@ pub fn SymbolList.iter(self, start: Int = 0) -> SymbolEntries<T> {
   require 0 <= start <= @size
 
   claim result.remaining() == @entries[start..]
+  claim decoded_bytes() + result.bytes.next_work() <= @bytes.work_limit
   claim never panics
 
   @iter_range(start, @size)
@@ -211,6 +226,7 @@ pub fn SymbolList.iter_range(self, start: Int, end: Int) -> SymbolEntries<T> {
   require 0 <= start <= end <= @size
 
   claim result.remaining() == @entries[start..end]
+  claim decoded_bytes() + result.bytes.next_work() <= @bytes.work_limit
   claim never panics
 
   SymbolEntries { bytes: @bytes.iter_range(start, end), entries: proof_only(@entries[start..end]) }
@@ -227,25 +243,43 @@ pub fn SymbolList.prefix_range(self, prefix: [T]) -> IndexRange fails NotSorted 
     }
   }
 
+  claim decoded_bytes() <= 2 * @bytes.work_limit
+
   encoded = symbol.encode(prefix)
   proof symbol.same_matches<T>(@bytes.entries, @entries, prefix)
   @bytes.prefix_range(encoded)
 }
 
 // The bytes of memory that the list holds.
-pub fn SymbolList.stored_size(self) -> Int { @bytes.stored_size() }
+pub fn SymbolList.stored_size(self) -> Int {
+  claim result == total_size(@bytes.entries, @bytes.is_restart, @size)
+
+  @bytes.stored_size()
+}
 
 // The indexes of the entries that lookups start from.
-pub fn SymbolList.restart_points(self) -> List<Size> { @bytes.restart_points() }
+pub fn SymbolList.restart_points(self) -> List<Size> {
+  claim are_indexes_of(result, @bytes.is_restart)
+
+  @bytes.restart_points()
+}
 
 // The number of stored bytes that `get` goes through for an index, or none if it has no entry.
-pub fn SymbolList.lookup_work(self, index: Int) -> Size? { @bytes.lookup_work(index) }
+pub fn SymbolList.lookup_work(self, index: Int) -> Size? {
+  claim (result is not none) == (0 <= index < @size)
+  claim if result is some(work) { work == @bytes.work(index) and work <= @bytes.work_limit }
+
+  @bytes.lookup_work(index)
+}
 
 pub type SymbolEntries<T: Symbol> { bytes: ByteEntries, entries: ProofOnly<List<List<T>>> }
   claim symbol.are_encodings(@bytes.remaining(), @entries)
 
 // The entries that it has yet to give.
 pub spec fn SymbolEntries.remaining(self) -> [List<T>] { @entries }
+
+// The size of the record that it will decode next, or 0 if it has ended.
+pub spec fn SymbolEntries.next_work(self) -> Int { @bytes.next_work() }
 
 pub SymbolEntries<T> is Iterator {
   fn next(edit self) -> List<T>? {

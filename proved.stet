@@ -1,6 +1,15 @@
 // Generic code is only proved for the types that it's given. This gives SymbolList each symbol type
 // that comes with the package.
-import ./prefixlist { LimitTooLow, NotSorted, Symbol, SymbolList }
+import ./prefixlist { LimitTooLow, NotSorted, Symbol, SymbolEntries, SymbolList }
+import ./core/record { decoded_bytes }
+
+// This claim can't go on `next` itself, which is proved for any symbol type. A user's own
+// `from_code` could read some other list.
+fn next_entry<T: Symbol>(edit entries: SymbolEntries<T>) -> List<T>? {
+  claim decoded_bytes() == (old entries).next_work()
+
+  entries.next()
+}
 
 // Builds a list, and finds an entry again in each way.
 fn comes_back<T: Symbol>(entries: [List<T>], work_limit: Size, index: Size) -> Bool {
@@ -12,7 +21,7 @@ fn comes_back<T: Symbol>(entries: [List<T>], work_limit: Size, index: Size) -> B
   var rest = list.iter(index)
   found = list.prefix_range(entries[index])
   list.get(index) == entries[index]
-    and rest.next() == entries[index]
+    and next_entry(edit rest) == entries[index]
     and found.start <= index < found.end
 }
 
