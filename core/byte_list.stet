@@ -431,10 +431,13 @@ fn ByteList.count_restarts_while(self, passes: pure fn([u8]) -> Bool) -> Size {
 
   var low = 0, high = @restarts.size
   while low < high {
+    decreases high - low
     invariant 0 <= low <= high <= @restarts.size
-    invariant low == 0 or passes(@entries[@restarts[low - 1].index])
-    invariant high == @restarts.size or not passes(@entries[@restarts[high].index])
     invariant ByteList.entry_in_full.calls.size + halvings(high - low) <= halvings(@restarts.size)
+
+    // The restart point before `low` passes, and the one at `high` doesn't.
+    invariant (low == 0 or passes(@entries[@restarts[low - 1].index]))
+      and (high == @restarts.size or not passes(@entries[@restarts[high].index]))
 
     middle = (low + high) / 2
     if passes(@entry_in_full(@restarts[middle])) { low = middle + 1 } else { high = middle }

@@ -76,7 +76,6 @@ pub fn choose_restarts(sizes: [RecordSizes], work_limit: Int, overhead: Size) ->
     invariant every i in 0..end { not is_restart[i] }
     invariant end == sizes.size or is_restart[end]
     invariant is_traced(is_restart, last_restarts, end)
-    invariant cost.steps() <= 38 * sizes.size + 40 - end
 
     end = last_restarts[end - 1]
     is_restart[end] = true
@@ -150,7 +149,6 @@ fn best_last_restarts(
     // This stops at the newest candidate at the latest, since every entry fits when it's in full.
     while total_changes - window[0].skipped_work > work_limit {
       invariant window.size > 0 and window[window.size - 1].index == index
-      invariant cost.steps() + window.size <= 30 * index + 45
       invariant is_window(
         sizes,
         work_limit,

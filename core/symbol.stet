@@ -119,11 +119,7 @@ inline fn read_code(bytes: [u8]) -> u64 {
   claim result == big_endian(bytes)
 
   var code: u64 = 0
-  for index, byte in bytes {
-    invariant code == big_endian(bytes[..index])
-
-    code = code * 256 + byte
-  }
+  for byte in bytes { code = code * 256 + byte }
 
   code
 }

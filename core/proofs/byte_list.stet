@@ -146,12 +146,14 @@ proof fn range_is_exact(entries: [[u8]], prefix: [u8], start: Int, end: Int) {
   // The matches are side by side, so none is past the first entry that sorts after them.
   prove every i in 0..entries.size { entries[i].starts_with(prefix) == (start <= i < end) } by {
     if entries[i].starts_with(prefix) {
+      // A match isn't before `start`. If it were past `end`, the entry there would match too.
       prefix_sorts_first(entries[i], prefix)
       if i >= end {
         all_in_order(entries, end, i)
         matches_are_adjacent(prefix, entries[end], entries[i])
       }
     } else if start <= i < end {
+      // It lies between the prefix and the last match.
       all_in_order(entries, i, end - 1)
       matches_are_adjacent(prefix, entries[i], entries[end - 1])
     }

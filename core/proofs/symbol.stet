@@ -25,8 +25,6 @@ proof fn first_code(codes: [u64], width: Int) {
   require width >= 1, codes.size > 0
 
   claim packed(codes, width) == big_endian_bytes(codes[0], width) + packed(codes[1..], width)
-
-  flat_map_join(codes[..1], codes[1..], code => big_endian_bytes(code, width))
 }
 
 // Every code takes the same number of bytes, so two sequences' codes line up in their bytes.
@@ -40,11 +38,9 @@ proof fn codes_compare_as_bytes(a: [u64], b: [u64], width: Int) {
   claim packed(a, width).starts_with(packed(b, width)) == b.is_prefix_of(a)
 
   if a.size > 0 { first_code(a, width) }
-  if b.size > 0 { first_code(b, width) }
   if a.size > 0 and b.size > 0 {
     big_endian_order(big_endian_bytes(a[0], width), big_endian_bytes(b[0], width))
     if a[0] == b[0] {
-      less_past(packed(a, width), packed(b, width), width)
       codes_compare_as_bytes(a[1..], b[1..], width)
     } else {
       less_before(packed(a, width), packed(b, width), width)
