@@ -12,12 +12,24 @@ fn next_entry<T: Symbol>(edit entries: SymbolEntries<T>) -> List<T>? {
   entries.next()
 }
 
-// Builds a list, and finds an entry again in each way.
-fn comes_back<T: Symbol + Ordered>(entries: [List<T>], work_limit: Size, index: Size) -> Bool {
+// Builds a list, finds an entry again in each way, and asks what its lookup costs.
+fn comes_back<T: Symbol>(entries: [List<T>], work_limit: Size, index: Size) -> Bool {
   require index < entries.size
 
   claim if succeeds { result }
 
+  list = SymbolList<T>.new(entries, work_limit)
+  var rest = list.iter(index)
+  found = list.prefix_range(entries[index])
+  list.get(index) == entries[index]
+    and next_entry(edit rest) == entries[index]
+    and found.start <= index < found.end
+    and list.lookup_work(index) is some(work)
+    and work <= work_limit
+    and list.restart_points().has(0)
+}
+
+fn build_and_search<T: Symbol + Ordered>(entries: [List<T>], work_limit: Size, prefix: [T]) {
   // No value of these types fails the checks that are there for a user's own symbols.
   claim never panics
 
@@ -32,11 +44,7 @@ fn comes_back<T: Symbol + Ordered>(entries: [List<T>], work_limit: Size, index: 
     codes_keep_order(entries[i], entries[i - 1])
   }
 
-  var rest = list.iter(index)
-  found = list.prefix_range(entries[index])
-  list.get(index) == entries[index]
-    and next_entry(edit rest) == entries[index]
-    and found.start <= index < found.end
+  _ = list.prefix_range(prefix)
 }
 
 proof fn codes_keep_order<T: Symbol + Ordered>(a: [T], b: [T]) {
@@ -47,14 +55,20 @@ proof fn codes_keep_order<T: Symbol + Ordered>(a: [T], b: [T]) {
   if a.size > 0 and b.size > 0 { codes_keep_order(a[1..], b[1..]) }
 }
 
-pub fn for_each_type(work_limit: Size) -> Bool fails LimitTooLow | NotSorted {
-  comes_back<u8>([[]], work_limit, 0)
-    and comes_back<u16>([[]], work_limit, 0)
-    and comes_back<u32>([[]], work_limit, 0)
-    and comes_back<u64>([[]], work_limit, 0)
-    and comes_back<i8>([[]], work_limit, 0)
-    and comes_back<i16>([[]], work_limit, 0)
-    and comes_back<i32>([[]], work_limit, 0)
-    and comes_back<Int>([[]], work_limit, 0)
-    and comes_back<Char>([[]], work_limit, 0)
+// The arguments don't matter, since each function is proved for all of them.
+fn for_type<T: Symbol + Ordered>() {
+  _ = comes_back<T>([[]], 2, 0)
+  build_and_search<T>([], 0, [])
+}
+
+pub fn for_each_type() fails LimitTooLow | NotSorted {
+  for_type<u8>()
+  for_type<u16>()
+  for_type<u32>()
+  for_type<u64>()
+  for_type<i8>()
+  for_type<i16>()
+  for_type<i32>()
+  for_type<Int>()
+  for_type<Char>()
 }
