@@ -37,9 +37,9 @@ An entry's record is two lengths and its ending. A length takes one byte up to 1
 - **The work of a lookup** is the bytes of the records from its restart point to its entry. So the limit has to be a few bytes more than your longest entry. The binary search that finds the restart point isn't counted.
 - **The size of a list** is its records, and 16 bytes for each restart point.
 
-Starting an iteration costs one lookup, and each entry after that costs one record. A search is two binary searches over the restart points, each followed by at most one lookup's work.
+Starting an iteration and taking its first entry costs one lookup, and each entry after that costs one record. A search is two binary searches over the restart points, each followed by at most the limit's worth of decoding.
 
-A higher limit gives a smaller list and slower lookups. These are from bench/main.stet, with five million made-up entries, read at random. Each list was built in under a second, and iterating took 15 to 35 ns an entry.
+A higher limit gives a smaller list and slower lookups. These are from bench/main.stet, with five million made-up entries, read at random. Each list was built in about a second or less, and iterating took 15 to 35 ns an entry.
 
 | Entries | In full | Limit | Stored | `get` | `prefix_range` |
 |-|-:|-:|-:|-:|-:|
@@ -71,22 +71,27 @@ fn main() {
 ```
 
 ## What's proved
-For a `ByteList` and a `StringList`:
-- `get` returns exactly the entry that was given at that index, or none outside the list, and never panics.
-- An iterator gives exactly the entries of its range, in order.
-- A search returns just the entries that begin with the prefix, and is refused exactly when `is_sorted` is false.
-- A build is refused exactly when some entry's full record is over the limit.
+For a `ByteList`, a `StringList`, and a `SymbolList` of any of the nine types above:
+- **Entries.** `get` returns exactly the entry that was given at that index, or none outside the list. An iterator gives exactly the entries of its range, in order.
+- **Work.** The bytes that `get` really decodes are within the limit, and are what `lookup_work` says. Starting an iteration and taking its first entry is within the limit too, and each entry after that decodes one record. A search decodes at most twice the limit, besides the restart points that it compares.
+- **Size.** No other placement of restart points within the limit makes the list smaller. `stored_size` and `restart_points` describe the placement that was chosen.
+- **Refusal.** A build is refused only if no placement meets the limit, which is exactly when some entry's full record is over it. `LimitTooLow` names the first of the longest entries, and the lowest limit that works.
+- **Search.** It returns just the entries that begin with the prefix, and an empty range is where its prefix would go. It's refused, and `is_sorted` is false, exactly when the entries weren't in order.
+- **Panics.** Building, `get`, iterating within the list and searching never panic.
 
-For the `ByteList`, which is what the other two store their entries in:
-- The records that a lookup goes through, from its restart point to its entry, are within the limit.
-- No other placement of restart points within the limit makes the list smaller, and a build is refused only if there's no such placement.
-- `is_sorted` is true exactly when the entries were in order, and an empty range is where its prefix would go.
+Where the proofs stop:
+- Work is counted in the one function that decodes a record. A looser bound covers every step, however long the list is: a few steps for each byte of the limit, and a constant. That's proved of `get` on a `ByteList` and a `StringList`, and of `iter_range` on a `ByteList`, in Stet's own model of steps. It isn't proved of a search.
+- That a search compares no more restart points than two binary searches do is proved of the `ByteList`, which the other two pass their searches to.
+- Placing the restart points is proved to take linear time. The rest of a build is only timed by hand.
+- Running out of memory breaks no claim.
 
 These are only tested:
-- That building and iterating don't panic.
-- All that `SymbolList` adds, which is turning symbols into bytes and back.
-- The fields of `LimitTooLow`, what `restart_points` returns, and the exact number from `lookup_work`.
+- That `stored_size` is the memory that the list really holds. test/memory.stet compares it with the runtime's count, to within 32 KB on lists of a few MB.
+- A `SymbolList` of a type of your own. To have it proved, put a claim on a function of yours that uses the list, as proved.stet does.
+- The wording of the two failures.
 
-The tests compare short lists with a model that tries every placement, and lists of a million entries with plain ones. Time and real memory use were measured by hand.
+The tests also compare short lists with a model that tries every placement, and lists of a million entries with plain ones.
 
-Each symbol is checked as it's stored or searched for. If its code doesn't fit its width, or `from_code` doesn't give it back, the call panics.
+These are checked at run time, and the call panics if one fails:
+- Each symbol that's stored or searched for: its type's width is from 1 to 8, its code fits that width, and `from_code` gives it back.
+- An iterator's range is within the list.
