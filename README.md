@@ -80,13 +80,13 @@ For a `ByteList`, a `StringList`, and a `SymbolList` of any of the nine types ab
 - **Panics.** Building, `get`, iterating within the list and searching never panic.
 
 Where the proofs stop:
-- Work is counted in the one function that decodes a record. A looser bound covers every step, however long the list is: a few steps for each byte of the limit, and a constant. That's proved of `get` on a `ByteList` and a `StringList`, and of `iter_range` on a `ByteList`, in Stet's own model of steps. It isn't proved of a search.
+- Work is counted in the one function that decodes a record. Finding the restart point, and copying or comparing an entry, aren't counted.
 - That a search compares no more restart points than two binary searches do is proved of the `ByteList`, which the other two pass their searches to.
-- Placing the restart points is proved to take linear time. The rest of a build is only timed by hand.
 - Running out of memory breaks no claim.
 
 These are only tested:
 - That `stored_size` is the memory that the list really holds. test/memory.stet compares it with the runtime's count, to within 32 KB on lists of a few MB.
+- That a build takes linear time, and that a read doesn't scan the restart points. test/scaling.stet gives each a limit on CPU time, which would only catch a gross slowdown.
 - A `SymbolList` of a type of your own. To have it proved, put a claim on a function of yours that uses the list, as proved.stet does.
 - The wording of the two failures.
 

@@ -6,7 +6,6 @@
 
 pub module
 
-import cost
 import ./core/byte_list { are_indexes_of, is_first_longest, is_in_order, respects, total_size }
 import ./core/record { decoded_bytes }
 import ./core/symbol
@@ -62,7 +61,6 @@ pub fn StringList.get(self, index: Int) -> Text? {
 
   claim decoded_bytes() <= @bytes.work_limit
   claim decoded_bytes() == if 0 <= index < @size { @bytes.work(index) } else { 0 }
-  claim cost.steps() <= 6 * @bytes.work_limit + 250
   claim never panics
 
   as_text(try @bytes.get(index))

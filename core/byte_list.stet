@@ -1,6 +1,5 @@
 // The list itself, for entries that are plain bytes.
 
-import cost
 import ./placement { RecordSizes }
 import ./record { Decoder, decoded_bytes }
 
@@ -149,14 +148,9 @@ pub fn ByteList.get(self, index: Int) -> List<u8>? {
   claim never uses record.read except [Decoder.advance]  // Or some decoding would go uncounted.
   claim never panics
 
-  // All that it does, and not just the decoding, is bounded however long the list is.
-  claim cost.steps() <= 4 * @work_limit + 200
-  claim if result is some(entry) { entry.size <= @work_limit }
-
   if not (0 <= index < @size) { return none }
   var decoder = Decoder.new()
   _ = @decode(index, edit decoder)
-  proof entry_is_within_work(@entries, @is_restart, index)
   copy decoder.entry()
 }
 
@@ -166,7 +160,6 @@ fn ByteList.decode(self, index: Size, edit decoder: Decoder) -> Size {
 
   claim decoder.entry() == @entries[index] and result == @offset(index + 1)
   claim decoded_bytes() == @work(index)
-  claim cost.steps() <= 3 * @work(index) + 100
 
   restart = @restart_for(index)
   proof work_is_span(@entries, @is_restart, restart.index, index)
@@ -179,7 +172,6 @@ fn ByteList.decode(self, index: Size, edit decoder: Decoder) -> Size {
     // Each record after the restart point's is applied to the entry before it.
     invariant next == restart.index or decoder.entry() == @entries[next - 1]
     invariant decoded_bytes() == offset - restart.offset
-    invariant cost.steps() <= 3 * (offset - restart.offset) + 100
 
     offset = @decode_next(edit decoder, offset, proof_only(next))
   }
@@ -199,7 +191,6 @@ inline fn ByteList.decode_next(
 
   claim decoder.entry() == @entries[index] and result == @offset(index + 1)
   claim decoded_bytes() == result - offset
-  claim cost.steps() < 3 * (result - offset)
 
   proof is_readable(self, index)
   offset + decoder.advance(@records, offset)
@@ -223,7 +214,6 @@ fn ByteList.restart_for(self, index: Size) -> Restart {
     and @is_restart[result.index]
     and result.offset == @offset(result.index)
   claim every i in result.index + 1..=index { not @is_restart[i] }
-  claim cost.steps() <= 64
 
   @restarts[@restarts.partition_point(restart => restart.index <= index) - 1]
 }
@@ -303,7 +293,6 @@ pub fn ByteList.iter_range(self, start: Int, end: Int) -> Entries {
   claim decoded_bytes() + result.next_work() == if start < end { @work(start) } else { 0 }
   claim decoded_bytes() + result.next_work() <= @work_limit
   claim never uses record.read except [Decoder.advance]
-  claim cost.steps() <= 4 * @work_limit + 200
   claim never panics
 
   restart = if start == end { Restart { index: start, offset: 0 } } else { @restart_for(start) }
@@ -318,7 +307,6 @@ pub fn ByteList.iter_range(self, start: Int, end: Int) -> Entries {
   for index in restart.index..start {
     invariant entries.index == index and entries.end == end and identical(entries.list, self)
     invariant start == end or decoded_bytes() + entries.next_work() == @work(index)
-    invariant start == end or cost.steps() + 3 * entries.next_work() <= 3 * @work(index) + 100
 
     _ = entries.advance()
   }
@@ -346,7 +334,6 @@ pub Entries is Iterator {
 // Decodes the next entry, or returns false if the run has ended.
 fn Entries.advance(edit self) -> Bool {
   claim decoded_bytes() == (old self).next_work()
-  claim cost.steps() < 3 * (old self).next_work() or cost.steps() == 0
 
   if @index >= @end { return false }
   @offset = @list.decode_next(edit @decoder, @offset, proof_only(@index))

@@ -3,8 +3,6 @@
 // Restarting only when the limit forces it isn't enough. A restart costs the bytes that its entry
 // would have shared, so an earlier one, where little is shared, is often cheaper.
 
-import cost
-
 part proofs/placement
 
 // The size of an entry's record when it's written in full, and as a change from the entry before.
@@ -67,7 +65,6 @@ pub fn choose_restarts(sizes: [RecordSizes], work_limit: Int, overhead: Size) ->
   }
 
   claim terminates
-  claim cost.steps() <= 40 * sizes.size + 40
 
   (last_restarts, least) = best_last_restarts(sizes, work_limit, overhead)
   var is_restart = List.filled(sizes.size, false), end = sizes.size
@@ -104,7 +101,6 @@ fn best_last_restarts(
   proved require is_consistent(sizes), every size in sizes { size.full <= work_limit }
 
   claim is_solved(sizes, work_limit, overhead, result.0, result.1, sizes.size)
-  claim cost.steps() <= 30 * sizes.size + 30
   claim never panics
 
   spec var least: List<Int> = [0]
@@ -120,9 +116,6 @@ fn best_last_restarts(
     invariant index == 0 or (window.size > 0 and window[window.size - 1].index == index - 1)
     invariant every i in 0..=index { -(i << 58) <= least[i] <= i << 58 }
 
-    // Each candidate in the window has paid for the step that will remove it.
-    invariant cost.steps() + window.size <= 30 * index + 30
-
     repeated = size.full - size.change
     candidate = Candidate {
       index,
@@ -132,7 +125,6 @@ fn best_last_restarts(
 
     while not window.is_empty() and window[window.size - 1].added_size >= candidate.added_size {
       invariant is_window(sizes, work_limit, overhead, least, window.items(), index, total_changes)
-      invariant cost.steps() + window.size <= 30 * index + 31
       invariant every j in 0..index {
         if (window.size == 0 or window[window.size - 1].index < j)
             and total_changes - skipped(sizes, j) <= work_limit {

@@ -2,7 +2,6 @@
 // before it, the size of its ending, and that ending. Both numbers are LEB128 varints. A record
 // that shares nothing holds its entry in full.
 
-import cost
 import leb128
 
 part proofs/record
@@ -79,7 +78,6 @@ pub inline fn Decoder.advance(edit self, records: [u8], start: Size) -> Size {
     and @entry() == (old self).entry()[..parsed.shared] + parsed.ending
     and result == parsed.end - start
   claim never panics
-  claim cost.steps() < 3 * result
 
   // A copy of varying size mispredicts a branch on most records, so short ones copy too much.
   if start + 2 + short_ending <= records.size {

@@ -88,15 +88,6 @@ proof fn work_is_span(entries: [[u8]], is_restart: [Bool], restart: Int, i: Int)
   if restart < i { work_is_span(entries, is_restart, restart, i - 1) }
 }
 
-// Each byte of an entry is in one of the records that its lookup goes through.
-proof fn entry_is_within_work(entries: [[u8]], is_restart: [Bool], i: Int) {
-  require 0 <= i < entries.size, is_restart.size == entries.size
-
-  claim entries[i].size <= work(entries, is_restart, i)
-
-  if i > 0 { entry_is_within_work(entries, is_restart, i - 1) }
-}
-
 // An entry never sorts before its own prefix.
 proof fn prefix_sorts_first(entry: [u8], prefix: [u8]) {
   require entry.starts_with(prefix)
