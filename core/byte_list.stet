@@ -1,5 +1,6 @@
 // The list itself, for entries that are plain bytes.
 
+import ./comparison { Position, compare, compared_bytes, position_of }
 import ./placement { RecordSizes }
 import ./record { Decoder, decoded_bytes }
 
@@ -367,25 +368,30 @@ pub fn ByteList.prefix_range(self, prefix: [u8]) -> IndexRange fails NotSorted {
   claim decoded_bytes() <= 2 * @work_limit
   claim ByteList.entry_in_full.calls.size <= 2 * halvings(@restarts.size)
   claim never uses record.read except [Decoder.advance, ByteList.entry_in_full]
+
+  // However long the entries are, the limit bounds the comparing too, apart from the restart
+  // points.
+  claim compared_bytes() <= 2 * (@work_limit + @binary_search_work(prefix))
   claim never panics
 
   if not @is_sorted { fail NotSorted {} }
-  start = @count_while(entry => entry.less(prefix))
-  end = @count_while(entry => entry.less(prefix) or entry.starts_with(prefix))
+  start = @count_while(prefix, position => position is :before)
+  end = @count_while(prefix, position => position is not :after)
   proof range_is_exact(@entries, prefix, start, end)
   IndexRange { start, end }
 }
 
-// Counts the entries that pass a test, which have to come before all the others. Restart points are
-// tested where they lie, so only the entries between two of them are decoded.
-fn ByteList.count_while(self, passes: pure fn([u8]) -> Bool) -> Size {
+// Counts the entries whose positions pass a test, which have to come before all the others. Restart
+// points are tested where they lie, so only the entries between two of them are decoded.
+fn ByteList.count_while(self, prefix: [u8], passes: pure fn(Position) -> Bool) -> Size {
   claim result <= @size
-  claim result == 0 or passes(@entries[result - 1])
-  claim result == @size or not passes(@entries[result])
+  claim result == 0 or passes(@position(result - 1, prefix))
+  claim result == @size or not passes(@position(result, prefix))
   claim decoded_bytes() <= @work_limit
+  claim compared_bytes() <= @work_limit + @binary_search_work(prefix)
   claim ByteList.entry_in_full.calls.size <= halvings(@restarts.size)
 
-  passing = @count_restarts_while(passes)
+  passing = @count_restarts_while(prefix, passes)
   if passing == 0 { return 0 }
 
   start = @restarts[passing - 1].index
@@ -398,11 +404,12 @@ fn ByteList.count_while(self, passes: pure fn([u8]) -> Bool) -> Size {
   for index in start..end {
     invariant offset == @offset(index)
     invariant decoded_bytes() == offset - @offset(start) and decoded_bytes() <= @work_limit
+    invariant compared_bytes() <= decoded_bytes() + @binary_search_work(prefix)
     invariant index == start
-      or (decoder.entry() == @entries[index - 1] and passes(@entries[index - 1]))
+      or (decoder.entry() == @entries[index - 1] and passes(@position(index - 1, prefix)))
 
     offset = @decode_next(edit decoder, offset, proof_only(index))
-    if not passes(decoder.entry()) { return index }
+    if not passes(compare(decoder.entry(), prefix).position) { return index }
   }
 
   end
@@ -410,24 +417,27 @@ fn ByteList.count_while(self, passes: pure fn([u8]) -> Bool) -> Size {
 
 // The same for the restart points alone. This is `partition_point`, written out because a proof
 // can't count the calls that that makes.
-fn ByteList.count_restarts_while(self, passes: pure fn([u8]) -> Bool) -> Size {
+fn ByteList.count_restarts_while(self, prefix: [u8], passes: pure fn(Position) -> Bool) -> Size {
   claim result <= @restarts.size
-  claim result == 0 or passes(@entries[@restarts[result - 1].index])
-  claim result == @restarts.size or not passes(@entries[@restarts[result].index])
+  claim result == 0 or passes(@position(@restarts[result - 1].index, prefix))
+  claim result == @restarts.size or not passes(@position(@restarts[result].index, prefix))
   claim ByteList.entry_in_full.calls.size <= halvings(@restarts.size)
+  claim compared_bytes() <= @binary_search_work(prefix)
 
   var low = 0, high = @restarts.size
   while low < high {
     decreases high - low
     invariant 0 <= low <= high <= @restarts.size
     invariant ByteList.entry_in_full.calls.size + halvings(high - low) <= halvings(@restarts.size)
+    invariant compared_bytes() <= ByteList.entry_in_full.calls.size * (prefix.size + 1)
 
     // The restart point before `low` passes, and the one at `high` doesn't.
-    invariant (low == 0 or passes(@entries[@restarts[low - 1].index]))
-      and (high == @restarts.size or not passes(@entries[@restarts[high].index]))
+    invariant (low == 0 or passes(@position(@restarts[low - 1].index, prefix)))
+      and (high == @restarts.size or not passes(@position(@restarts[high].index, prefix)))
 
     middle = (low + high) / 2
-    if passes(@entry_in_full(@restarts[middle])) { low = middle + 1 } else { high = middle }
+    found = compare(@entry_in_full(@restarts[middle]), prefix)
+    if passes(found.position) { low = middle + 1 } else { high = middle }
   }
 
   low
@@ -441,6 +451,17 @@ pub spec fn is_in_order(entries: [[u8]]) -> Bool {
 
 // The most items that a binary search looks at.
 spec fn halvings(count: Size) -> Int { u64(count).bit_width() }
+
+// The most bytes that a binary search of the restart points compares with a prefix.
+spec fn ByteList.binary_search_work(self, prefix: [u8]) -> Int {
+  halvings(@restarts.size) * (prefix.size + 1)
+}
+
+spec fn ByteList.position(self, i: Int, prefix: [u8]) -> Position {
+  require 0 <= i < @size
+
+  position_of(@entries[i], prefix)
+}
 
 // The size of the longest prefix that two entries have in common.
 spec fn common_size(a: [u8], b: [u8]) -> Int {
