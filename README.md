@@ -37,7 +37,7 @@ An entry's record is two lengths and its ending. A length takes one byte up to 1
 - **The work of a lookup** is the bytes of the records from its restart point to its entry. So the limit has to be a few bytes more than your longest entry. The binary search that finds the restart point isn't counted.
 - **The size of a list** is its records, and 16 bytes for each restart point.
 
-Starting an iteration and taking its first entry costs one lookup, and each entry after that costs one record. A search is two binary searches over the restart points, each followed by at most the limit's worth of decoding.
+Starting an iteration and taking its first entry costs one lookup, and each entry after that costs one record. A search is two binary searches over the restart points, each followed by at most the limit's worth of decoding and comparing.
 
 A higher limit gives a smaller list and slower lookups. These are from bench/main.stet, with five million made-up entries, read at random. Each list was built in about a second or less, and iterating took 15 to 35 ns an entry.
 
@@ -80,13 +80,13 @@ For a `ByteList`, a `StringList`, and a `SymbolList` of any of the nine types ab
 - **Panics.** Building, `get`, iterating within the list and searching never panic.
 
 Where the proofs stop:
-- Work is counted in the one function that decodes a record. Finding the restart point, and copying or comparing an entry, aren't counted.
-- That a search compares no more restart points than two binary searches do is proved of the `ByteList`, which the other two pass their searches to.
+- Work is counted in the one function that decodes a record, and in the one that compares an entry with a prefix. Finding a lookup's restart point, and copying out the entry that's returned, aren't counted.
+- The bounds on a search's comparing are proved of the `ByteList`, which the other two pass their searches to. It looks at no more restart points than two binary searches do. It compares at most twice the limit, plus the prefix's size and one byte for each restart point that those could look at.
 - Running out of memory breaks no claim.
 
 These are only tested:
 - That `stored_size` is the memory that the list really holds. test/memory.stet compares it with the runtime's count, to within 32 KB on lists of a few MB.
-- That a build takes linear time, and that a read doesn't scan the restart points. test/scaling.stet gives each a limit on CPU time, which would only catch a gross slowdown.
+- That a build takes linear time, and that a read does no other work that grows with the list, such as a scan of the restart points. test/scaling.stet gives each a limit on CPU time, which would only catch a gross slowdown.
 - A `SymbolList` of a type of your own. To have it proved, put a claim on a function of yours that uses the list, as proved.stet does.
 - The wording of the two failures.
 

@@ -1,6 +1,6 @@
 // The list itself, for entries that are plain bytes.
 
-import ./comparison { Position, compare, compared_bytes, position_of }
+import ./comparison { Position, compare, compared_bytes, is_common_size, position_of }
 import ./placement { RecordSizes }
 import ./record { Decoder, decoded_bytes }
 
@@ -192,6 +192,8 @@ inline fn ByteList.decode_next(
 
   claim decoder.entry() == @entries[index] and result == @offset(index + 1)
   claim decoded_bytes() == result - offset
+  claim decoder.shared == stored_shared(@entries, index, @is_restart[index])
+  claim decoder.entry().size - decoder.shared < result - offset
 
   proof is_readable(self, index)
   offset + decoder.advance(@records, offset)
@@ -401,15 +403,25 @@ fn ByteList.count_while(self, prefix: [u8], passes: pure fn(Position) -> Bool) -
   }
 
   var decoder = Decoder.new(), offset = @restarts[passing - 1].offset
+
+  // How much of the prefix the latest entry matched.
+  var matched: Size = 0
   for index in start..end {
     invariant offset == @offset(index)
     invariant decoded_bytes() == offset - @offset(start) and decoded_bytes() <= @work_limit
     invariant compared_bytes() <= decoded_bytes() + @binary_search_work(prefix)
     invariant index == start
       or (decoder.entry() == @entries[index - 1] and passes(@position(index - 1, prefix)))
+    invariant index == start or is_common_size(@entries[index - 1], prefix, matched)
 
     offset = @decode_next(edit decoder, offset, proof_only(index))
-    if not passes(compare(decoder.entry(), prefix).position) { return index }
+
+    // A short record may stand for a long entry, so what's known to match isn't compared again.
+    known = min(matched, decoder.shared)
+    proof comparison.resumes(@entries[index], prefix, known)
+    rest = compare(decoder.entry()[known..], prefix[known..])
+    if not passes(rest.position) { return index }
+    matched = known + rest.matched
   }
 
   end

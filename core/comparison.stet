@@ -25,6 +25,15 @@ pub inline fn compare(entry: [u8], prefix: [u8]) -> Comparison {
   Comparison { position, matched }
 }
 
+// Bytes that are known to match can be left out of a comparison.
+pub proof fn resumes(entry: [u8], prefix: [u8], known: Int) {
+  require 0 <= known <= min(entry.size, prefix.size), entry[..known] == prefix[..known]
+
+  claim position_of(entry[known..], prefix[known..]) == position_of(entry, prefix)
+
+  less_past(entry, prefix, known)
+}
+
 // The claims above are written in terms of these definitions.
 
 pub spec fn position_of(entry: [u8], prefix: [u8]) -> Position {

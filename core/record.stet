@@ -61,10 +61,15 @@ pub fn read(records: [u8], start: Size) -> Record? {
 const short_ending = 32
 
 // Rebuilds entries from their records. The latest is the first `size` bytes of the buffer.
-pub type Decoder { buffer: List<u8>, size: Size } where size <= buffer.size
+pub type Decoder {
+  buffer: List<u8>,
+  size: Size,
+  // How many of the latest entry's bytes were kept from the one before it.
+  pub readonly shared: Size,
+} where size <= buffer.size
 
 pub fn Decoder.new() -> Decoder {
-  Decoder { buffer: List.filled(128 + short_ending, u8(0)), size: 0 }
+  Decoder { buffer: List.filled(128 + short_ending, u8(0)), size: 0, shared: 0 }
 }
 
 pub fn Decoder.entry(self) -> [u8] { @buffer[..@size] }
@@ -76,6 +81,7 @@ pub inline fn Decoder.advance(edit self, records: [u8], start: Size) -> Size {
 
   claim parse(records, start) is some(parsed)
     and @entry() == (old self).entry()[..parsed.shared] + parsed.ending
+    and @shared == parsed.shared
     and result == parsed.end - start
   claim never panics
 
@@ -86,6 +92,7 @@ pub inline fn Decoder.advance(edit self, records: [u8], start: Size) -> Size {
     if shared < 128 and ending_size <= short_ending and shared + short_ending <= @buffer.size {
       @buffer[shared..shared + short_ending].copy_from(records[start + 2..start + 2 + short_ending])
       @size = shared + ending_size
+      @shared = shared
       return 2 + ending_size
     }
   }
@@ -95,6 +102,7 @@ pub inline fn Decoder.advance(edit self, records: [u8], start: Size) -> Size {
   @buffer.grow_to(size, 0)
   @buffer[record.shared..size].copy_from(record.ending)
   @size = size
+  @shared = record.shared
   record.end - start
 }
 

@@ -46,5 +46,5 @@ test "a record replaces all but the shared bytes" {
   second = decoder.advance(records, 0)
   expect decoder.entry() == first
   expect decoder.advance(records, second) == written(shared, ending).size
-  expect decoder.entry() == first[..shared] + ending
+  expect decoder.entry() == first[..shared] + ending and decoder.shared == shared
 }
