@@ -12,7 +12,8 @@ SPEC.md leaves these open. Each has the answer that the package gives today.
 - **What counts as sorted?** Each entry is at least the one before it, so repeats are allowed.
   Strings compare by their UTF-8 bytes, as `<` does, and not by any language's alphabet.
 - **What is a symbol?** A value that can be numbered, such as an integer, a Char or a case of the
-  user's own type.
+  user's own type. It can't hold a float or have its own test for `==`, since nothing could then
+  check that it comes back exactly. The alternative is to allow those, and take the user's word.
 
 ## Rules that must always hold
 1. Every entry comes back exactly as I gave it, at the same index, even if it's empty or repeated.

@@ -51,6 +51,8 @@ A higher limit gives a smaller list and slower lookups. These are from bench/mai
 ## Symbols
 A symbol can be a u8, u16, u32, u64, i8, i16, i32, Int or Char. Each takes its type's width in work and in size (3 bytes for a Char), so choose the narrowest that fits. For a type of your own, say how to number it. Sequences are then in order when their codes are.
 
+Your type has to be one that could be a Map's key, or the program won't compile. A float, or a type with its own test for `==`, can be equal to a value that it isn't the same as, so it could come back changed. To store floats, store their `bits()`.
+
 ```stet
 import local/prefixlist { Symbol, SymbolList }
 

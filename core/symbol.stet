@@ -4,7 +4,10 @@
 part proofs/symbol
 
 // A value that can be numbered. Sequences are sorted by their symbols' codes.
-pub trait Symbol: Equal + Owned {
+//
+// It's a Key because two Keys are only equal if they're the same. That isn't so of floats, or of a
+// type with its own test, and for those `encode` couldn't tell whether a symbol comes back exactly.
+pub trait Symbol: Key + Owned {
   // How many bytes a code takes, from 1 to 8.
   const width: Int
 
