@@ -27,6 +27,19 @@ test "work and size count each symbol's bytes" {
   expect SymbolList<u32>.new([[1], [1, 2]], 9) fails LimitTooLow { index: 1, needed: 10 }
 }
 
+// What one symbol adds to the size of a list.
+fn size_of<T: Symbol + Copy>(symbol: T) -> Int {
+  SymbolList<T>.new([[symbol]], 99).stored_size() - SymbolList<T>.new([[]], 99).stored_size()
+}
+
+test "each type takes only the bytes that it needs" {
+  expect size_of<u8>(0) == 1 and size_of<i8>(0) == 1
+  expect size_of<u16>(0) == 2 and size_of<i16>(0) == 2
+  expect size_of<Char>('a') == 3
+  expect size_of<u32>(0) == 4 and size_of<i32>(0) == 4
+  expect size_of<u64>(0) == 8 and size_of<Int>(0) == 8
+}
+
 test "sequences sort by their numbers" {
   expect SymbolList<u16>.new([[255], [256]], 99).is_sorted
   expect SymbolList<Int>.new([[Int.min_value()], [-1], [0], [Int.max_value()]], 99).is_sorted
