@@ -13,7 +13,6 @@ pub inline fn compare(entry: [u8], prefix: [u8]) -> Comparison {
   claim is_common_size(entry, prefix, result.matched)
 
   matched = entry.common_prefix(prefix).size
-  proof less_past(entry, prefix, matched)
   position: Position = if matched == prefix.size {
     :among
   } else if matched == entry.size or entry[matched] < prefix[matched] {
@@ -30,8 +29,6 @@ pub proof fn resumes(entry: [u8], prefix: [u8], known: Int) {
   require 0 <= known <= min(entry.size, prefix.size), entry[..known] == prefix[..known]
 
   claim position_of(entry[known..], prefix[known..]) == position_of(entry, prefix)
-
-  less_past(entry, prefix, known)
 }
 
 // The claims above are written in terms of these definitions.
