@@ -18,7 +18,7 @@ fn main() {
 demo/main.stet is a longer example.
 
 ## Calls
-`StringList` holds text, `ByteList` holds byte strings, and `SymbolList<T>` holds sequences of symbols. All three have the same calls.
+`StringList` holds text, `ByteList` holds byte strings, and `SymbolList<T>` holds sequences of symbols. All three have the same calls. A `ByteList` takes its entries as slices, so pass a `List<List<u8>>` as `entries.map(entry => entry[..])`.
 
 | Call | What it does |
 |-|-|
@@ -85,11 +85,13 @@ Where the proofs stop:
 - Work is counted in the one function that decodes a record, and in the one that compares an entry with a prefix. Finding a lookup's restart point, and copying out the entry that's returned, aren't counted.
 - The bounds on a search's comparing are proved of the `ByteList`, which the other two pass their searches to. It looks at no more restart points than two binary searches do. It compares at most twice the limit, plus the prefix's size and one byte for each restart point that those could look at.
 - Running out of memory breaks no claim.
+- A `must` line in your program doesn't use these proofs. `must not panic` refuses the calls that read a list, and `must only panic explicitly` asks you to check a search's range before you iterate over it. A `claim never panics` on your own function does use them.
 
 These are only tested:
 - That `stored_size` is the memory that the list really holds. test/memory.stet compares it with the runtime's count, to within 32 KB on lists of a few MB.
-- That a build takes linear time, and that a read does no other work that grows with the list, such as a scan of the restart points. test/scaling.stet gives each a limit on CPU time, which would only catch a gross slowdown.
+- That a build takes linear time, and that a read does no other work that grows with the list, such as a scan of the restart points. test/scaling.stet gives a `StringList` a limit on CPU time for each, which would only catch a gross slowdown.
 - A `SymbolList` of a type of your own. To have it proved, put a claim on a function of yours that uses the list, as proved.stet does.
+- The width of each of the nine symbol types.
 - The wording of the two failures.
 
 The tests also compare short lists with a model that tries every placement, and lists of a million entries with plain ones.
@@ -97,3 +99,4 @@ The tests also compare short lists with a model that tries every placement, and 
 These are checked at run time, and the call panics if one fails:
 - Each symbol that's stored or searched for: its type's width is from 1 to 8, its code fits that width, and `from_code` gives it back.
 - An iterator's range is within the list.
+- The work limit is a `Size`, from 0 to 2^56. For no limit, pass `1 << 56`.

@@ -1,5 +1,5 @@
-// The proofs only count decoding. This catches other work that grows with the list, such as a scan
-// of the restart points. That would take some 10^11 steps here, where each case takes about 10^8.
+// The proofs only count decoding and comparing. This catches other work that grows with the list or
+// with its entries. Each case takes about 10^8 steps.
 import prefixlist { LimitTooLow, NotSorted, StringList }
 import tasks
 
@@ -12,6 +12,7 @@ fn check(name: Str, expected: Int, work: concurrent fn() -> Int fails LimitTooLo
   if total != expected { panic("the total is wrong") }
 }
 
+// A scan of the restart points would take some 10^11 steps.
 fn check_long_list() {
   entries = List.filled_by(count, number => number.zero_pad(6))
 
