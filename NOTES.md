@@ -1,32 +1,52 @@
 # Notes
 
 ## Open questions
-SPEC.md leaves these open. Each has the answer that the package gives today.
+The spec leaves these open. Each has the answer that the package gives today.
 
-- **What is a unit of decoding work?** One stored byte that a lookup goes through, from the restart
-  point to the end of the entry, lengths included. Finding the restart point isn't counted.
-- **What if one entry alone is over the limit?** Then no placement respects the limit, so the build
-  is refused, and says what the lowest possible limit is. The limit is never stretched.
-- **What is the size that's made smallest?** The bytes that the list keeps in memory, including its
-  table of restart points.
-- **What counts as sorted?** Each entry is at least the one before it, so repeats are allowed.
-  Strings compare by their UTF-8 bytes, as `<` does, and not by any language's alphabet.
-- **What is a symbol?** A value that can be numbered, such as an integer, a Char or a case of the
-  user's own type. It can't hold a float or have its own test for `==`, since nothing could then
-  check that it comes back exactly. The alternative is to allow those, and take the user's word.
+- **What if a list holds a symbol whose code its own type disowns?** Its saved bytes would never
+  load, so saving panics, as building does for a type's other mistakes. The alternative is to write
+  them, and let the loading program find out.
+- **Is a kind that nothing saves "another kind", or invalid?** Another kind, if the checksum is
+  right. Loading only asks whether the kind is the one that was wanted.
 
 ## Rules that must always hold
 1. Every entry comes back exactly as I gave it, at the same index, even if it's empty or repeated.
 2. Iterating from any index gives me the entries from there on, in order, with none missed.
 3. No lookup does more decoding work than my limit.
 4. No other placement of restart points within my limit would make the list smaller.
-5. My list is refused only if no placement could meet my limit.
+5. A build is refused only if no placement could meet my limit.
 6. A search gives me every entry that begins with my prefix, and no other.
 7. A search is refused if, and only if, my entries weren't sorted.
+8. A list that I save and load gives every answer that it gave before, and saves as the same bytes.
+9. Whatever bytes I load, I get a refusal or a list that keeps every rule of a built one, and never
+   a panic.
+10. Bytes load only as the kind that was saved, and my symbol type is never asked to turn a code
+    that isn't its own into a symbol.
 
 ## Other rules
-- When several placements are equally small, any of them may be chosen.
+- A unit of decoding work is one stored byte that a lookup goes through, from the restart point to
+  the end of the entry, lengths included. Finding the restart point isn't counted.
+- If one entry alone is over the limit, the build is refused, and says what the lowest possible
+  limit is. The limit is never stretched.
+- The size that's made smallest is the bytes that the list keeps in memory, including its table of
+  restart points.
+- Entries are sorted if each is at least the one before it, so repeats are allowed. Strings compare
+  by their UTF-8 bytes, as `<` does, and not by any language's alphabet.
+- A symbol is a value that can be numbered, such as an integer, a Char or a case of the user's own
+  type. It can't hold a float or have its own test for `==`, since nothing could then check that it
+  comes back exactly.
+- When several placements are equally small, a build may choose any of them, but always chooses the
+  same one. Any of them loads, and is kept.
 - An empty list is sorted, takes 0 bytes, and can be built with any limit.
 - `LimitTooLow` names the first of the longest entries, and not the first that's over the limit.
 - An entry that happens to share nothing isn't a restart point unless it's chosen as one, since the
   table would charge for it.
+- The saved form is at most 64 bytes larger than the stored size, plus the name of a user's type.
+- A refusal to load gives the first reason that applies: not a saved list, an unknown version,
+  another kind (only if the checksum is right), or invalid.
+- Bytes that end inside the opening mark aren't a saved list. Any that end later are invalid, unless
+  they have a whole version that's unknown.
+- A user's symbol type is identified by its name and width. It's never one of the package's own
+  types, even if it takes the same name.
+- The time and memory of saving and loading grow with the saved bytes, and never with the entries'
+  full size or a count that the bytes claim.
