@@ -23,7 +23,7 @@ demo/main.stet is a longer example.
 | Call | What it does |
 |-|-|
 | `new(entries, work_limit)` | Builds the list, in linear time. Entries may be empty, repeated or in any order. Fails with `LimitTooLow { index, needed }` if an entry is over the limit even in full. `needed` is the lowest limit that works. |
-| `size`, `is_sorted` | The number of entries, and whether each is at least the one before it. |
+| `size`, `is_sorted`, `work_limit` | The number of entries, whether each is at least the one before it, and the limit that the list was built with. |
 | `get(index)` | The entry, or none if the index is out of range. |
 | `iter(start = 0)`, `iter_range(start, end)` | The entries from `start` on, or up to but not including `end`. Like a slice, it panics unless `0 <= start <= end <= size`. |
 | `prefix_range(prefix)` | The `IndexRange { start, end }` of the entries that begin with the prefix. If there are none, it's empty, and is where the prefix would go. Fails with `NotSorted` if the entries weren't sorted. |

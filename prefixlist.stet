@@ -18,8 +18,13 @@ pub type IndexRange = byte_list.IndexRange
 pub type LimitTooLow = byte_list.LimitTooLow
 pub type NotSorted = byte_list.NotSorted
 
-pub type StringList { pub readonly size: Size, pub readonly is_sorted: Bool, bytes: ByteList }
-  claim @size == @bytes.size and @is_sorted == @bytes.is_sorted
+pub type StringList {
+  pub readonly size: Size,
+  pub readonly is_sorted: Bool,
+  pub readonly work_limit: Size,
+  bytes: ByteList,
+}
+  claim @size == @bytes.size and @is_sorted == @bytes.is_sorted and @work_limit == @bytes.work_limit
   claim @is_sorted == is_in_order(@bytes.entries)
   claim every entry in @bytes.entries { is_utf8(entry) }
 
@@ -32,7 +37,7 @@ pub fn StringList.new(entries: [Str], work_limit: Size) -> StringList fails Limi
 
   claim if succeeds {
     result.size == entries.size
-      and result.bytes.work_limit == work_limit
+      and result.work_limit == work_limit
       and every i, entry in entries { result.entries()[i] == entry.bytes }
   }
 
@@ -48,7 +53,7 @@ pub fn StringList.new(entries: [Str], work_limit: Size) -> StringList fails Limi
   claim never panics
 
   bytes = ByteList.new(entries.map(entry => entry.bytes), work_limit)
-  StringList { size: bytes.size, is_sorted: bytes.is_sorted, bytes }
+  StringList { size: bytes.size, is_sorted: bytes.is_sorted, work_limit, bytes }
 }
 
 // Returns the entry at an index, or none if there isn't one.
@@ -59,7 +64,7 @@ pub fn StringList.get(self, index: Int) -> Text? {
     result is none
   }
 
-  claim decoded_bytes() <= @bytes.work_limit
+  claim decoded_bytes() <= @work_limit
   claim decoded_bytes() == if 0 <= index < @size { @bytes.work(index) } else { 0 }
   claim never panics
 
@@ -71,7 +76,7 @@ pub fn StringList.iter(self, start: Int = 0) -> StringEntries {
   require 0 <= start <= @size
 
   claim result.remaining() == @entries()[start..]
-  claim decoded_bytes() + result.bytes.next_work() <= @bytes.work_limit
+  claim decoded_bytes() + result.bytes.next_work() <= @work_limit
   claim never panics
 
   @iter_range(start, @size)
@@ -82,7 +87,7 @@ pub fn StringList.iter_range(self, start: Int, end: Int) -> StringEntries {
   require 0 <= start <= end <= @size
 
   claim result.remaining() == @entries()[start..end]
-  claim decoded_bytes() + result.bytes.next_work() <= @bytes.work_limit
+  claim decoded_bytes() + result.bytes.next_work() <= @work_limit
   claim never panics
 
   StringEntries { bytes: @bytes.iter_range(start, end) }
@@ -99,7 +104,7 @@ pub fn StringList.prefix_range(self, prefix: Str) -> IndexRange fails NotSorted 
     }
   }
 
-  claim decoded_bytes() <= 2 * @bytes.work_limit
+  claim decoded_bytes() <= 2 * @work_limit
   claim never panics
 
   @bytes.prefix_range(prefix)
@@ -122,7 +127,7 @@ pub fn StringList.restart_points(self) -> List<Size> {
 // The number of stored bytes that `get` goes through for an index, or none if it has no entry.
 pub fn StringList.lookup_work(self, index: Int) -> Size? {
   claim (result is not none) == (0 <= index < @size)
-  claim if result is some(work) { work == @bytes.work(index) and work <= @bytes.work_limit }
+  claim if result is some(work) { work == @bytes.work(index) and work <= @work_limit }
 
   @bytes.lookup_work(index)
 }
@@ -160,11 +165,12 @@ pub trait Symbol = symbol.Symbol
 pub type SymbolList<T: Symbol> {
   pub readonly size: Size,
   pub readonly is_sorted: Bool,
+  pub readonly work_limit: Size,
   bytes: ByteList,
   // What the list was built from. It takes no memory.
   pub readonly entries: ProofOnly<List<List<T>>>,
 }
-  claim @size == @bytes.size and @is_sorted == @bytes.is_sorted
+  claim @size == @bytes.size and @is_sorted == @bytes.is_sorted and @work_limit == @bytes.work_limit
   claim symbol.are_encodings(@bytes.entries, @entries)
   claim @is_sorted == symbol.is_in_order<T>(@entries)
 
@@ -173,7 +179,7 @@ pub fn SymbolList.new(entries: [List<T>], work_limit: Size) -> SymbolList<T> fai
   spec as_bytes = entries.map(entry => symbol.encoding(entry))
 
   claim if succeeds {
-    result.entries == entries and result.bytes.work_limit == work_limit
+    result.entries == entries and result.work_limit == work_limit
   }
 
   // No other placement within the limit is smaller, and it fails only if there's no such placement.
@@ -189,7 +195,13 @@ pub fn SymbolList.new(entries: [List<T>], work_limit: Size) -> SymbolList<T> fai
   encoded = entries.map(entry => symbol.encode(entry))
   bytes = ByteList.new(encoded.map(entry => entry[..]), work_limit)
   proof symbol.same_order(bytes.entries, entries)
-  SymbolList { size: bytes.size, is_sorted: bytes.is_sorted, bytes, entries: proof_only(entries) }
+  SymbolList {
+    size: bytes.size,
+    is_sorted: bytes.is_sorted,
+    work_limit,
+    bytes,
+    entries: proof_only(entries),
+  }
 }
 
 // Returns the entry at an index, or none if there isn't one.
@@ -200,7 +212,7 @@ pub fn SymbolList.get(self, index: Int) -> List<T>? {
     result is none
   }
 
-  claim decoded_bytes() <= @bytes.work_limit
+  claim decoded_bytes() <= @work_limit
   claim decoded_bytes() == if 0 <= index < @size { @bytes.work(index) } else { 0 }
   claim never panics
 
@@ -213,7 +225,7 @@ pub fn SymbolList.iter(self, start: Int = 0) -> SymbolEntries<T> {
   require 0 <= start <= @size
 
   claim result.remaining() == @entries[start..]
-  claim decoded_bytes() + result.bytes.next_work() <= @bytes.work_limit
+  claim decoded_bytes() + result.bytes.next_work() <= @work_limit
   claim never panics
 
   @iter_range(start, @size)
@@ -224,7 +236,7 @@ pub fn SymbolList.iter_range(self, start: Int, end: Int) -> SymbolEntries<T> {
   require 0 <= start <= end <= @size
 
   claim result.remaining() == @entries[start..end]
-  claim decoded_bytes() + result.bytes.next_work() <= @bytes.work_limit
+  claim decoded_bytes() + result.bytes.next_work() <= @work_limit
   claim never panics
 
   SymbolEntries { bytes: @bytes.iter_range(start, end), entries: proof_only(@entries[start..end]) }
@@ -241,7 +253,7 @@ pub fn SymbolList.prefix_range(self, prefix: [T]) -> IndexRange fails NotSorted 
     }
   }
 
-  claim decoded_bytes() <= 2 * @bytes.work_limit
+  claim decoded_bytes() <= 2 * @work_limit
 
   encoded = symbol.encode(prefix)
   proof symbol.same_matches<T>(@bytes.entries, @entries, prefix)
@@ -265,7 +277,7 @@ pub fn SymbolList.restart_points(self) -> List<Size> {
 // The number of stored bytes that `get` goes through for an index, or none if it has no entry.
 pub fn SymbolList.lookup_work(self, index: Int) -> Size? {
   claim (result is not none) == (0 <= index < @size)
-  claim if result is some(work) { work == @bytes.work(index) and work <= @bytes.work_limit }
+  claim if result is some(work) { work == @bytes.work(index) and work <= @work_limit }
 
   @bytes.lookup_work(index)
 }

@@ -17,12 +17,13 @@ pub type ByteList {
   pub readonly size: Size,
   // Whether each entry is at least the one before it. Only then can the list be searched.
   pub readonly is_sorted: Bool,
+  // The most stored bytes that a lookup may go through.
+  pub readonly work_limit: Size,
   // One record for each entry, in order.
   records: List<u8>,
   restarts: List<Restart>,
   // What the list was built from, and where it restarts. These take no memory.
   pub readonly entries: ProofOnly<List<List<u8>>>,
-  pub readonly work_limit: ProofOnly<Size>,
   pub readonly is_restart: ProofOnly<List<Bool>>,
 }
   claim @entries.size == @size and respects(@entries, @is_restart, @work_limit)
@@ -81,10 +82,10 @@ pub fn ByteList.new(entries: [[u8]], work_limit: Size) -> ByteList fails LimitTo
   ByteList {
     size: entries.size,
     is_sorted: entries.is_sorted(),
+    work_limit,
     records,
     restarts,
     entries: proof_only(entries),
-    work_limit: proof_only(work_limit),
     is_restart: proof_only(is_restart),
   }
 }

@@ -33,6 +33,11 @@ test "the highest limit needs one restart point" {
   expect ByteList.new(["a", "b", "", "c"], 1 << 56).restart_points() == [0]
 }
 
+test "a list tells the limit that it was given, and not the work that it needs" {
+  work_limit = each(3, 256, 1 << 56)
+  expect ByteList.new(["a"], work_limit).work_limit == work_limit
+}
+
 test "every entry comes back, within the limit" (shapes: List<Pieces>, slack: u8) {
   owned = shapes.map(pieces => model.spelled(pieces))
   entries = slices(owned)

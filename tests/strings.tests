@@ -4,7 +4,7 @@ import tasks
 
 test "a list of words" {
   words = StringList.new(["car", "card", "care", "cat", "dog"], work_limit: 16)
-  expect words.size == 5 and words.is_sorted
+  expect words.size == 5 and words.is_sorted and words.work_limit == 16
   expect words.get(2) == "care" and words.get(5) is none and words.get(-1) is none
   expect words.iter(3).list() == ["cat", "dog"]
 

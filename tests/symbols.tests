@@ -14,7 +14,7 @@ Move is Symbol {
 
 test "a list of a user's own symbols" {
   routes = SymbolList<Move>.new([[], [:left], [:left, :forward], [:right, :right]], 8)
-  expect routes.size == 4 and routes.get(4) is none
+  expect routes.size == 4 and routes.work_limit == 8 and routes.get(4) is none
   expect routes.get(2) == [Move.left, :forward].list()
   expect routes.prefix_range([:left]) == IndexRange { start: 1, end: 3 }
   expect routes.iter(3).list() == [[Move.right, :right].list()]
