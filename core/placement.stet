@@ -103,62 +103,134 @@ fn best_last_restarts(
   claim is_solved(sizes, work_limit, overhead, result.0, result.1, sizes.size)
   claim never panics
 
-  spec var least: List<Int> = [0]
-  var last_restarts = List<Size>(), total_changes: i128 = 0, least_added: i128 = 0
-
-  // The candidates that are within the limit, oldest first. Each is cheaper than those after it,
-  // since one that's both older and no cheaper than another is never needed.
-  var window = Deque<Candidate>()
+  var planner = Planner.new(work_limit, overhead, proof_only(sizes)), last_restarts = List<Size>()
   for index, size in sizes {
-    invariant is_solved(sizes, work_limit, overhead, last_restarts, least, index)
-    invariant total_changes == changes(sizes, index) and least_added == least[index]
-    invariant is_window(sizes, work_limit, overhead, least, window.items(), index, total_changes)
-    invariant index == 0 or (window.size > 0 and window[window.size - 1].index == index - 1)
-    invariant every i in 0..=index { -(i << 58) <= least[i] <= i << 58 }
+    invariant planner.is_at(sizes, work_limit, overhead, index) and planner.last == last_restarts
 
-    repeated = size.full - size.change
-    candidate = Candidate {
-      index,
-      added_size: least_added + repeated + overhead,
-      skipped_work: total_changes - repeated,
-    }
-
-    while not window.is_empty() and window[window.size - 1].added_size >= candidate.added_size {
-      invariant is_window(sizes, work_limit, overhead, least, window.items(), index, total_changes)
-      invariant every j in 0..index {
-        if (window.size == 0 or window[window.size - 1].index < j)
-            and total_changes - skipped(sizes, j) <= work_limit {
-          candidate.added_size <= added(sizes, overhead, least, j)
-        }
-      }
-
-      window.pop_back()
-    }
-
-    window.push_back(candidate)
-    total_changes += size.change
-
-    // This stops at the newest candidate at the latest, since every entry fits when it's in full.
-    while total_changes - window[0].skipped_work > work_limit {
-      invariant window.size > 0 and window[window.size - 1].index == index
-      invariant is_window(
-        sizes,
-        work_limit,
-        overhead,
-        least,
-        window.items(),
-        index + 1,
-        total_changes,
-      )
-
-      proof skipped_grows(sizes, window[0].index)
-      window.pop_front()
-    }
-
-    last_restarts.push(window[0].index)
-    least_added = window[0].added_size
-    spec least = least + [least_added]
+    last_restarts.push(planner.add(size))
   }
 
-  (last_restarts, proof_only(least))
+  (last_restarts, planner.least)
 }
+
+// Works out the smallest size of a list, one entry at a time. It only keeps the entries that could
+// still be the last restart point.
+pub type Planner {
+  work_limit: Int,
+  overhead: Size,
+  // The entries so far, their size if all were changes, and the least that restart points add.
+  count: Size,
+  total_changes: i128,
+  least_added: i128,
+  // The candidates that are within the limit, oldest first. Each is cheaper than those after it,
+  // since one that's both older and no cheaper than another is never needed.
+  window: Deque<Candidate>,
+  // The whole list, and what's been worked out for each entry so far. These take no memory.
+  sizes: ProofOnly<List<RecordSizes>>,
+  last: ProofOnly<List<Size>>,
+  least: ProofOnly<List<i128>>,
+}
+  claim is_consistent(@sizes) and is_solved(@sizes, @work_limit, @overhead, @last, @least, @count)
+  claim @total_changes == changes(@sizes, @count) and @least_added == @least[@count]
+  claim is_window(@sizes, @work_limit, @overhead, @least, @window.items(), @count, @total_changes)
+  claim @count == 0 or (@window.size > 0 and @window[@window.size - 1].index == @count - 1)
+  claim every i in 0..=@count { -(i << 58) <= @least[i] <= i << 58 }
+
+// Whether it has been given the first `count` entries of this list.
+pub spec fn Planner.is_at(
+  self,
+  sizes: [RecordSizes],
+  work_limit: Int,
+  overhead: Int,
+  count: Int,
+) -> Bool {
+  @sizes == sizes and @work_limit == work_limit and @overhead == overhead and @count == count
+}
+
+pub fn Planner.new(
+  work_limit: Int,
+  overhead: Size,
+  sizes: ProofOnly<List<RecordSizes>>,
+) -> Planner {
+  proved require is_consistent(sizes)
+
+  claim result.is_at(sizes, work_limit, overhead, 0)
+
+  Planner {
+    work_limit,
+    overhead,
+    count: 0,
+    total_changes: 0,
+    least_added: 0,
+    window: Deque(),
+    sizes,
+    last: proof_only([]),
+    least: proof_only([0]),
+  }
+}
+
+// Takes the next entry, and returns the last restart point of the smallest list that ends with it.
+pub inline fn Planner.add(edit self, size: RecordSizes) -> Size {
+  proved require @count < @sizes.size <= 1 << 48
+  proved require size == @sizes[@count] and size.full <= @work_limit
+
+  claim @is_at(old @sizes, old @work_limit, old @overhead, old @count + 1)
+  claim @last == old @last + [result]
+  claim never panics
+
+  repeated = size.full - size.change
+  candidate = Candidate {
+    index: @count,
+    added_size: @least_added + repeated + @overhead,
+    skipped_work: @total_changes - repeated,
+  }
+
+  while not @window.is_empty() and @window[@window.size - 1].added_size >= candidate.added_size {
+    invariant is_window(
+      @sizes,
+      @work_limit,
+      @overhead,
+      @least,
+      @window.items(),
+      @count,
+      @total_changes,
+    )
+    invariant every j in 0..@count {
+      if (@window.size == 0 or @window[@window.size - 1].index < j)
+          and @total_changes - skipped(@sizes, j) <= @work_limit {
+        candidate.added_size <= added(@sizes, @overhead, @least, j)
+      }
+    }
+
+    @window.pop_back()
+  }
+
+  @window.push_back(candidate)
+  @total_changes += size.change
+  @count += 1
+
+  // This stops at the newest candidate at the latest, since every entry fits when it's in full.
+  while @total_changes - @window[0].skipped_work > @work_limit {
+    invariant @window.size > 0 and @window[@window.size - 1].index == candidate.index
+    invariant is_window(
+      @sizes,
+      @work_limit,
+      @overhead,
+      @least,
+      @window.items(),
+      @count,
+      @total_changes,
+    )
+
+    proof skipped_grows(@sizes, @window[0].index)
+    @window.pop_front()
+  }
+
+  @least_added = @window[0].added_size
+  @last = proof_only(@last + [@window[0].index])
+  @least = proof_only(@least + [@least_added])
+  @window[0].index
+}
+
+// The size of the smallest list of the entries so far.
+pub fn Planner.least_size(self) -> i128 { @total_changes + @least_added }

@@ -54,4 +54,8 @@ test "no placement is smaller" (shapes: Shapes, slack: Small, overhead: Small) {
 
   chosen = choose_restarts(sizes, limit, overhead)
   expect smallest is not none and size_within_limit(sizes, chosen, limit, overhead) == smallest
+
+  var planner = Planner.new(limit, overhead, proof_only(sizes))
+  for size in sizes { _ = planner.add(size) }
+  expect Int(planner.least_size()) == smallest
 }
