@@ -72,6 +72,24 @@ fn main() {
 }
 ```
 
+## The saved layout
+This is version 1. The numbers in the table are unsigned, with the highest byte first.
+
+| Offset | Bytes | What |
+|-:|-:|-|
+| 0 | 8 | The mark `50 46 58 4C 49 53 54 0A`, which is "PFXLIST" and a line feed |
+| 8 | 4 | The version, 1 |
+| 12 | 8 | K, the size of the kind |
+| 20 | 8 | The work limit, at most 2^56 |
+| 28 | 8 | The number of entries |
+| 36 | 8 | R, the number of restart points |
+| 44 | K | The kind, in UTF-8 |
+| 44 + K | 8 × R | The index of each restart point, in rising order. The first is 0, and an empty list has none |
+| 44 + K + 8 × R | up to the checksum | One record for each entry, in order, and nothing else |
+| the last 4 | 4 | The CRC-32 of all the bytes before it, as in gzip and zlib's `crc32` |
+
+A record is the number of bytes that its entry shares with the start of the one before, the size of its ending, and that ending. The two numbers are unsigned LEB128, in as few bytes as they take: seven bits to a byte, lowest first, with the top bit set in all but the last. A restart point shares 0 bytes. Any other entry shares all that it can, even part of a character or a symbol.
+
 ## What's proved
 For a `ByteList`, a `StringList`, and a `SymbolList` of any of the nine types above:
 - **Entries.** `get` returns exactly the entry that was given at that index, or none outside the list. An iterator gives exactly the entries of its range, in order.
