@@ -1,10 +1,11 @@
 // The list itself, for entries that are plain bytes.
 
 import ./comparison { Position, compare, compared_bytes, is_common_size, position_of }
-import ./placement { RecordSizes }
+import ./placement { Planner, RecordSizes }
 import ./record { Decoder, decoded_bytes }
+import ./saved { Contents, LoadError }
 
-part proofs/byte_list
+part saving, proofs/byte_list
 
 // The memory that a Restart takes.
 const restart_size = 16
@@ -58,7 +59,10 @@ pub fn ByteList.new(entries: [[u8]], work_limit: Size) -> ByteList fails LimitTo
   claim if fails LimitTooLow { index, needed } { is_first_longest(entries, index, needed) }
   claim never panics
 
-  sizes = List.filled_by(entries.size, index => record_sizes(entries, index))
+  sizes = List.filled_by(
+    entries.size,
+    index => record_sizes(shared_size(entries, index), entries[index].size),
+  )
   proof sizes_are_consistent(entries, sizes)
   if sizes.find_max_by(size => size.full) is some(index) and sizes[index].full > work_limit {
     prove every other: List<Bool> { not respects(entries, other, work_limit) } by {
@@ -123,14 +127,13 @@ fn shared_size(entries: [[u8]], index: Size) -> Size {
   if index == 0 { 0 } else { entries[index].common_prefix(entries[index - 1]).size }
 }
 
-fn record_sizes(entries: [[u8]], index: Size) -> RecordSizes {
-  require index < entries.size
+// For an entry of `size` bytes that could share the first `shared` of them.
+fn record_sizes(shared: Size, size: Size) -> RecordSizes {
+  require shared <= size
 
-  claim result.full == record_size(entries, index, true)
-  claim result.change == record_size(entries, index, false)
+  claim result.full == record.size_of(0, size)
+  claim result.change == record.size_of(shared, size - shared)
 
-  size = entries[index].size
-  shared = shared_size(entries, index)
   RecordSizes {
     full: record.stored_size(0, size),
     change: record.stored_size(shared, size - shared),
