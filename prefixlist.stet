@@ -10,6 +10,7 @@ import ./core/byte_list { are_indexes_of, is_first_longest, is_in_order, respect
 import ./core/record { decoded_bytes }
 import ./core/saved
 import ./core/symbol
+import ./core/text
 
 // A list of byte strings. The other lists are built on it, and have the same methods.
 pub type ByteList = byte_list.ByteList
@@ -132,6 +133,16 @@ pub fn StringList.lookup_work(self, index: Int) -> Size? {
   claim if result is some(work) { work == @bytes.work(index) and work <= @work_limit }
 
   @bytes.lookup_work(index)
+}
+
+// The list as bytes that `load` takes. README.md has their layout.
+pub fn StringList.save(self) -> List<u8> { byte_list.save_as("text", @bytes) }
+
+// Gives back the list that was saved. It refuses any bytes that saving wouldn't have written.
+pub fn StringList.load(saved_form: [u8]) -> StringList fails LoadError {
+  bytes = byte_list.load_as("text", saved_form)
+  if not byte_list.all_entries(bytes, text.is_text) { fail :invalid }
+  StringList { size: bytes.size, is_sorted: bytes.is_sorted, work_limit: bytes.work_limit, bytes }
 }
 
 pub type StringEntries { bytes: ByteEntries }

@@ -2,10 +2,11 @@
 
 part of byte_list
 
+// The list as bytes that `load` takes. README.md has their layout.
 pub fn ByteList.save(self) -> List<u8> { save_as("bytes", self) }
 
 // Gives back the list that was saved. It refuses any bytes that saving wouldn't have written.
-pub fn ByteList.load(bytes: [u8]) -> ByteList fails LoadError { load_as("bytes", bytes) }
+pub fn ByteList.load(saved_form: [u8]) -> ByteList fails LoadError { load_as("bytes", saved_form) }
 
 pub fn save_as(kind: [u8], list: ByteList) -> List<u8> {
   saved.write(kind, Contents {
@@ -70,6 +71,18 @@ inline fn read_step(records: [u8], offset: Size, previous: [u8], is_restart: Boo
     sizes: record_sizes(shared, found.shared + found.ending.size),
     is_in_order: rest.position is not :before,
   }
+}
+
+// Whether every entry passes a test. The test is told how many bytes were kept from the entry
+// before, and mustn't go through those again, or its time would grow with the entries' full size.
+pub fn all_entries(list: ByteList, passes: pure fn([u8], Size) -> Bool) -> Bool {
+  var decoder = Decoder.new(), offset: Size = 0
+  for index in 0..list.size {
+    offset = list.decode_next(edit decoder, offset, proof_only(index))
+    if not passes(decoder.entry(), decoder.shared) { return false }
+  }
+
+  true
 }
 
 // The claims above are written in terms of these definitions.
