@@ -174,6 +174,9 @@ fn as_text(take entry: List<u8>) -> Text {
 // What a SymbolList's entries are made of: an integer, a Char, or a type of your own.
 pub trait Symbol = symbol.Symbol
 
+// A Symbol whose lists can be saved and loaded. The integers and Char are.
+pub trait SavedSymbol = symbol.SavedSymbol
+
 // Its work and its size are in bytes too, and each symbol takes its type's `width`.
 pub type SymbolList<T: Symbol> {
   pub readonly size: Size,
@@ -293,6 +296,32 @@ pub fn SymbolList.lookup_work(self, index: Int) -> Size? {
   claim if result is some(work) { work == @bytes.work(index) and work <= @work_limit }
 
   @bytes.lookup_work(index)
+}
+
+// The list as bytes that `load` takes. README.md has their layout.
+pub fn SymbolList.save<T: SavedSymbol>(self) -> List<u8> {
+  // A mistake in a user's own SavedSymbol would give bytes that never load, so it's caught here.
+  if not byte_list.all_entries(@bytes, (entry, shared) => symbol.is_symbols<T>(entry, shared)) {
+    panic("a SavedSymbol's has_code has to accept each of its codes")
+  }
+
+  byte_list.save_as(symbol.kind<T>(), @bytes)
+}
+
+// Gives back the list that was saved. It refuses any bytes that saving wouldn't have written.
+pub fn SymbolList.load<T: SavedSymbol>(saved_form: [u8]) -> SymbolList<T> fails LoadError {
+  bytes = byte_list.load_as(symbol.kind<T>(), saved_form)
+  if not byte_list.all_entries(bytes, (entry, shared) => symbol.is_symbols<T>(entry, shared)) {
+    fail :invalid
+  }
+
+  SymbolList {
+    size: bytes.size,
+    is_sorted: bytes.is_sorted,
+    work_limit: bytes.work_limit,
+    bytes,
+    entries: proof_only(bytes.entries.map(entry => symbol.symbols_in<T>(entry))),
+  }
 }
 
 pub type SymbolEntries<T: Symbol> { bytes: ByteEntries, entries: ProofOnly<List<List<T>>> }

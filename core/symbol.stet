@@ -1,7 +1,7 @@
 // Writes sequences of symbols as bytes. Each symbol is its code, in a fixed number of bytes with
 // the highest first, so the bytes sort and share prefixes just as the sequences do.
 
-part proofs/symbol
+part saved_symbol, proofs/symbol
 
 // A value that can be numbered. Sequences are sorted by their symbols' codes.
 //
@@ -13,7 +13,7 @@ pub trait Symbol: Key + Owned {
 
   code(self) -> u64 uses nothing
 
-  // Undoes `code`. It's only given what `code` returned.
+  // Undoes `code`. It's only given what `code` returned, or a code that a SavedSymbol has.
   from_code(code: u64) -> Self uses nothing
 }
 

@@ -1,0 +1,122 @@
+import prefixlist { ByteList, IndexRange, SavedSymbol, StringList, Symbol, SymbolList }
+import runtime
+import sim
+import tasks
+import ../core/model
+
+test "a list of numbers is saved and loaded" {
+  bytes = SymbolList<i16>.new([[-1], [-1, 5], [0]], 64).save()
+  expect bytes == model.saved("i16", [[0x7f, 0xff], [0x7f, 0xff, 0x80, 5], [0x80, 0]], 64, [0])
+
+  list = SymbolList<i16>.load(bytes)
+  expect list.stored_size() == 28 and list.work_limit == 64
+  expect list.prefix_range([-1]) == IndexRange { start: 0, end: 2 }
+  expect SymbolList<u16>.load(bytes) fails :another_kind
+}
+
+test "symbols of one byte aren't text or bytes" {
+  words = StringList.new(["car", "card", "care", "cat", "dog"], 256)
+  expect SymbolList<u8>.load(words.save()) fails :another_kind
+  expect SymbolList<u8>.load(ByteList.new(["a"], 9).save()) fails :another_kind
+
+  bytes = SymbolList<u8>.new([['a']], 9).save()
+  expect StringList.load(bytes) fails :another_kind
+  expect ByteList.load(bytes) fails :another_kind
+}
+
+fn comes_back<T: SavedSymbol + Copy>(kind: Str, entries: [List<T>]) -> Bool {
+  built = SymbolList.new(entries, 8 * (entries.map(entry => entry.size).max() else 0) + 20)
+  bytes = built.save()
+  expect bytes.size <= built.stored_size() + 64
+  expect bytes.be64(12) == u64(kind.size) and bytes[44..].starts_with(kind)
+
+  list = SymbolList<T>.load(bytes)
+  list.iter().list() == entries and list.is_sorted == built.is_sorted and list.save() == bytes
+}
+
+test "saved u8s" (entries: List<List<u8>>) { expect comes_back("u8", entries) }
+test "saved u16s" (entries: List<List<u16>>) { expect comes_back("u16", entries) }
+test "saved u32s" (entries: List<List<u32>>) { expect comes_back("u32", entries) }
+test "saved u64s" (entries: List<List<u64>>) { expect comes_back("u64", entries) }
+test "saved i8s" (entries: List<List<i8>>) { expect comes_back("i8", entries) }
+test "saved i16s" (entries: List<List<i16>>) { expect comes_back("i16", entries) }
+test "saved i32s" (entries: List<List<i32>>) { expect comes_back("i32", entries) }
+test "saved Ints" (entries: List<List<Int>>) { expect comes_back("Int", entries) }
+test "saved Chars" (entries: List<List<Char>>) { expect comes_back("Char", entries) }
+
+test "a code that isn't a character is invalid, even if part of it is shared" {
+  last = [u8(0x10), 0xff, 0xff]
+  expect SymbolList<Char>.load(model.saved("Char", [last], 99, [0])).get(0) == ['\u{10ffff}'].list()
+
+  entry: List<u8> = each([0, 0xd8, 0], [0, 0xdf, 0xff], [0x11, 0, 0], [0, 0, 'a', 0, 0xd8, 0])
+  expect SymbolList<Char>.load(model.saved("Char", [entry], 99, [0])) fails :invalid
+  expect SymbolList<Char>.load(model.saved("Char", [[0, 0, 'a'], entry], 99, [0])) fails :invalid
+}
+
+test "part of a symbol is invalid" {
+  expect SymbolList<u16>.load(model.saved("u16", [[1, 2, 3]], 99, [0])) fails :invalid
+  expect SymbolList<u16>.load(model.saved("u16", [[1, 2], [1]], 99, [0])) fails :invalid
+}
+
+const names: List<Text> = ["Move", "Turn", "u8", "text", ""]
+
+// A user's type. It has `count` values, says that it has `claimed` codes, and is named from
+// `names`.
+data Own<named, bytes, count, claimed> { number: u8 }
+
+Own<named, bytes, count, claimed> is Symbol, SavedSymbol {
+  width = bytes
+  name = names[named]
+
+  fn code(self) -> u64 { @number }
+  fn has_code(code: u64) -> Bool { code < claimed }
+  fn from_code(code: u64) -> Own<named, bytes, count, claimed> {
+    if code >= max(count, claimed) { panic("it was given a code that isn't its own") }
+    Own { number: u8(Int(code) % count) }
+  }
+}
+
+type Move = Own<0, 1, 3, 3>
+
+fn sequences<T: Symbol>() -> List<List<T>> {
+  [[T.from_code(0)], [T.from_code(0), T.from_code(2)], [T.from_code(1)]]
+}
+
+fn saved_moves() -> List<u8> { SymbolList.new(sequences<Move>(), 64).save() }
+
+test "a user's type is saved under its width and name" {
+  expect saved_moves() == model.saved("1:Move", [[0], [0, 2], [1]], 64, [0])
+  expect SymbolList<Move>.load(saved_moves()).iter().list() == sequences<Move>()
+}
+
+test "another name or width is another kind" {
+  expect SymbolList<Own<1, 1, 3, 3>>.load(saved_moves()) fails :another_kind
+  expect SymbolList<Own<0, 2, 3, 3>>.load(saved_moves()) fails :another_kind
+  expect SymbolList<Own<4, 1, 3, 3>>.load(saved_moves()) fails :another_kind
+}
+
+test "a user's type can't take the name of one of the package's kinds" {
+  expect SymbolList<Own<2, 1, 3, 3>>.load(SymbolList<u8>.new([], 9).save()) fails :another_kind
+  expect SymbolList<u8>.load(SymbolList<Own<2, 1, 3, 3>>.new([], 9).save()) fails :another_kind
+  expect StringList.load(SymbolList<Own<3, 1, 3, 3>>.new([], 9).save()) fails :another_kind
+}
+
+test "a code that the type doesn't have is invalid, and is never turned into a symbol" {
+  expect SymbolList<Own<0, 1, 2, 2>>.load(saved_moves()) fails :invalid
+}
+
+test "so is a code that the type says it has, but turns into another's symbol" {
+  expect SymbolList<Own<0, 1, 2, 3>>.load(saved_moves()) fails :invalid
+}
+
+test "a type whose width isn't from 1 to 8 loads no entries, and doesn't panic" {
+  expect SymbolList<Own<0, 0, 3, 3>>.load(model.saved("0:Move", [[]], 9, [0])) fails :invalid
+  expect SymbolList<Own<0, 9, 3, 3>>.load(model.saved("9:Move", [[]], 9, [0])) fails :invalid
+}
+
+test "a list that could never be loaded isn't saved" {
+  sim.allow_panics(1)
+  list = SymbolList.new(sequences<Own<0, 1, 3, 2>>(), 64)
+  _ = tasks.isolated(() => list.save()) catch _ { [] }
+  expect runtime.last_stop()?.message == "a SavedSymbol's has_code has to accept each of its codes"
+}
