@@ -14,6 +14,18 @@ fn time(name: Str, operations: Int, work: fn() -> Int) {
   Console.print("  {name.pad_end(14)} {"{nanoseconds}".pad_start(6)} ns   (total {total})")
 }
 
+fn measure_saving(list: StringList) {
+  start = Clock.monotonic()
+  bytes = list.save()
+  saved_at = Clock.monotonic()
+  loaded = StringList.load(bytes)
+  loaded_at = Clock.monotonic()
+  Console.print(
+    "  saved as {bytes.size.with_commas()} bytes in {(saved_at - start).ms()} ms, "
+      + "and {loaded.size.with_commas()} entries loaded in {(loaded_at - saved_at).ms()} ms"
+  )
+}
+
 fn measure(name: Str, entries: [Text], work_limit: Size) {
   start = Clock.monotonic()
   list = StringList.new(entries, work_limit)
@@ -22,6 +34,8 @@ fn measure(name: Str, entries: [Text], work_limit: Size) {
     "{name}, limit {work_limit}: {entries.sum(entry => entry.size).with_commas()} bytes became "
       + "{list.stored_size().with_commas()} in {elapsed.ms()} ms"
   )
+
+  measure_saving(list)
 
   var rng = random.new(3)
   indexes = List.filled_by(lookups, _ => rng.below(entries.size))

@@ -6,9 +6,18 @@ fn verify(holds: Bool, what: Str) {
   if not holds { panic("{what}") }
 }
 
-// Checks every entry by iterating, and about 2,000 of them by lookups and searches.
 fn check_list(name: Str, entries: [Text], work_limit: Size) {
-  list = StringList.new(entries, work_limit)
+  built = StringList.new(entries, work_limit)
+  check_answers(name, built, entries, work_limit)
+
+  bytes = built.save()
+  loaded = StringList.load(bytes)
+  verify(bytes.size <= built.stored_size() + 64 and loaded.save() == bytes, "{name}: save")
+  check_answers("{name}, loaded", loaded, entries, work_limit)
+}
+
+// Checks every entry by iterating, and about 2,000 of them by lookups and searches.
+fn check_answers(name: Str, list: StringList, entries: [Text], work_limit: Size) {
   verify(list.size == entries.size and list.iter().list() == entries, "{name}: iter")
 
   for index in 0..entries.size by entries.size.ceil_div(2000) {

@@ -1,5 +1,6 @@
-// Checks `stored_size` against the memory that the runtime says a list holds.
-import prefixlist { LimitTooLow, StringList, SymbolList }
+// Checks `stored_size` against the memory that the runtime says a list holds, and that
+// loading needs little more.
+import prefixlist { LimitTooLow, LoadError, StringList, SymbolList }
 import runtime
 import tasks
 import ../bench/samples
@@ -15,7 +16,7 @@ fn memory_left() -> Int {
   runtime.read(:memory_left) else panic("this task has a memory limit")
 }
 
-fn check(name: Str, measure: concurrent fn() -> Sizes fails LimitTooLow) {
+fn check(name: Str, measure: concurrent fn() -> Sizes fails LimitTooLow | LoadError) {
   // Only a task with a limit of its own has its memory counted as it goes, and not by sampling.
   sizes = tasks.isolated(limits: tasks.Limits { memory: 1 << 30 }, () => measure())
   Console.print("{name}: holds {sizes.held} bytes, and its stored_size is {sizes.stored}")
@@ -44,9 +45,30 @@ fn check_symbols(name: Str, entries: [List<Char>], work_limit: Size) {
   })
 }
 
+fn check_loading(name: Str, entries: [Text], work_limit: Size) {
+  built = StringList.new(entries, work_limit)
+  bytes = built.save()
+  check("{name}, loaded", () => {
+    before = memory_left()
+    list = StringList.load(bytes)
+    held = before - memory_left()
+    if list.iter().list() != entries { panic("the entries differ") }
+    Sizes { held, stored: list.stored_size() }
+  })
+
+  // The script fails if the load goes over this at any moment.
+  limits = tasks.Limits { memory: 3 * built.stored_size() - bytes.size }
+  if tasks.isolated(limits: limits, () => StringList.load(bytes).size) != entries.size {
+    panic("the sizes differ")
+  }
+}
+
 fn main() {
   check_strings("paths", samples.paths(100_000), 256)
   check_strings("one restart", samples.words(300_000), 1 << 56)
   check_strings("a restart for each entry", List.filled(150_000, "same"), 6)
   check_symbols("symbols", samples.words(150_000).map(word => word.char_list()), 256)
+  check_loading("paths", samples.paths(100_000), 256)
+  check_loading("words", samples.words(500_000), 1024)
+  check_loading("a restart for each entry", List.filled(150_000, "same"), 6)
 }
