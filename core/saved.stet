@@ -3,6 +3,8 @@
 
 import crc
 
+part proofs/saved
+
 const magic = "PFXLIST\n"
 const version = 1
 
@@ -35,6 +37,10 @@ pub data Contents { work_limit: Size, size: Size, restart_points: List<Size>, re
 
 // `kind` says what the entries are made of.
 pub fn write(kind: [u8], contents: Contents) -> List<u8> {
+  claim result
+    == layout(kind, contents.work_limit, contents.size, contents.restart_points, contents.records)
+  claim never panics
+
   var bytes = List<u8>()
   bytes.reserve_exact(
     kind_at + kind.size + 8 * contents.restart_points.size + contents.records.size + checksum_size
@@ -47,7 +53,14 @@ pub fn write(kind: [u8], contents: Contents) -> List<u8> {
   bytes.put_be64(u64(contents.size))
   bytes.put_be64(u64(contents.restart_points.size))
   bytes.extend(kind)
-  for index in contents.restart_points { bytes.put_be64(u64(index)) }
+
+  spec head = bytes
+  for row, index in contents.restart_points {
+    invariant bytes == head + table_of(contents.restart_points[..row])
+
+    bytes.put_be64(u64(index))
+  }
+
   bytes.extend(contents.records)
   bytes.put_be32(crc.crc32(0, bytes))
   bytes
@@ -55,6 +68,23 @@ pub fn write(kind: [u8], contents: Contents) -> List<u8> {
 
 pub fn read(kind: [u8], bytes: [u8]) -> Contents fails LoadError {
   from bytes
+
+  claim if succeeds {
+    holds(bytes, kind, result.work_limit, result.size, result.restart_points, result.records)
+  }
+
+  claim every contents: Contents {
+    if holds(
+      bytes, kind, contents.work_limit, contents.size, contents.restart_points, contents.records,
+    ) {
+      succeeds and result == contents
+    }
+  }
+
+  claim (fails :not_a_saved_list) == not bytes.starts_with(magic)
+  claim if fails :unknown_version(number) { bytes.be32(version_at) == number and number != version }
+  claim if fails :another_kind { has_right_checksum(bytes) }
+  claim never panics
 
   if not bytes.starts_with(magic) { fail :not_a_saved_list }
   found_version = bytes.be32(version_at) else fail :invalid
@@ -79,9 +109,84 @@ fn read_contents(body: [u8], table_at: Size) -> Contents? {
   records = try body.slice(table_at + 8 * restart_count, body.size)
   var restart_points = List<Size>()
   restart_points.reserve_exact(restart_count)
-  for row in 0..restart_count { restart_points.push(try read_size(body, table_at + 8 * row)) }
+  for row in 0..restart_count {
+    invariant restart_points.size == row
+    invariant every r in 0..row { number_at(body, table_at + 8 * r) == restart_points[r] }
+
+    restart_points.push(try read_size(body, table_at + 8 * row))
+  }
 
   Contents { work_limit, size, restart_points, records }
 }
 
-fn read_size(bytes: [u8], at: Int) -> Size? { Size.of(try bytes.be64(at)) }
+fn read_size(bytes: [u8], at: Size) -> Size? {
+  claim (result is not none) == (at + 8 <= bytes.size and number_at(bytes, at) <= 1 << 56)
+  claim if result is some(number) { number == number_at(bytes, at) }
+
+  Size.of(try bytes.be64(at))
+}
+
+// The claims above are written in terms of these definitions.
+
+pub spec fn layout(
+  kind: [u8],
+  work_limit: Size,
+  size: Size,
+  points: [Size],
+  records: [u8],
+) -> [u8] {
+  opaque
+
+  body = magic.bytes
+    + big_endian_bytes(version, 4)
+    + big_endian_bytes(kind.size, 8)
+    + big_endian_bytes(work_limit, 8)
+    + big_endian_bytes(size, 8)
+    + big_endian_bytes(points.size, 8)
+    + kind
+    + table_of(points)
+    + records
+  body + big_endian_bytes(crc.crc32_of(0, body), 4)
+}
+
+spec fn table_of(points: [Size]) -> [u8] {
+  claim result.size == 8 * points.size
+
+  last = points.last() else return []
+  table_of(points[..points.size - 1]) + big_endian_bytes(last, 8)
+}
+
+spec fn has_right_checksum(bytes: [u8]) -> Bool {
+  bytes.size >= 4
+    and big_endian(bytes[bytes.size - 4..]) == crc.crc32_of(0, bytes[..bytes.size - 4])
+}
+
+// The same as `layout`, but field by field, as a reader sees it.
+pub spec fn holds(
+  bytes: [u8],
+  kind: [u8],
+  work_limit: Size,
+  size: Size,
+  points: [Size],
+  records: [u8],
+) -> Bool {
+  table_at = kind_at + kind.size
+  records_at = table_at + 8 * points.size
+  bytes.size == records_at + records.size + checksum_size
+    and bytes[..version_at] == magic.bytes
+    and big_endian(bytes[version_at..kind_size_at]) == version
+    and number_at(bytes, kind_size_at) == kind.size
+    and number_at(bytes, work_limit_at) == work_limit
+    and number_at(bytes, size_at) == size
+    and number_at(bytes, restart_count_at) == points.size
+    and bytes[kind_at..table_at] == kind
+    and (every row in 0..points.size { number_at(bytes, table_at + 8 * row) == points[row] })
+    and bytes[records_at..records_at + records.size] == records
+    and has_right_checksum(bytes)
+}
+
+spec fn number_at(bytes: [u8], at: Int) -> Int {
+  require 0 <= at <= bytes.size - 8
+
+  big_endian(bytes[at..at + 8])
+}
