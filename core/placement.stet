@@ -171,7 +171,7 @@ pub fn Planner.new(
 
 // Takes the next entry, and returns the last restart point of the smallest list that ends with it.
 pub inline fn Planner.add(edit self, size: RecordSizes) -> Size {
-  proved require @count < @sizes.size <= 1 << 48
+  proved require @count < @sizes.size <= 1 << 56
   proved require size == @sizes[@count] and size.full <= @work_limit
 
   claim @is_at(old @sizes, old @work_limit, old @overhead, old @count + 1)
@@ -232,5 +232,24 @@ pub inline fn Planner.add(edit self, size: RecordSizes) -> Size {
   @window[0].index
 }
 
-// The size of the smallest list of the entries so far.
-pub fn Planner.least_size(self) -> i128 { @total_changes + @least_added }
+// The size of the smallest list, once it has been given all of the entries.
+pub fn Planner.least_size(self) -> i128 {
+  proved require @count == @sizes.size <= 1 << 48
+
+  claim every other: List<Bool> {
+    if respects(@sizes, other, @work_limit) {
+      result <= total_size(@sizes, other, @overhead, @count)
+    }
+  } by {
+    none_is_better(@sizes, @work_limit, @overhead, @last, @least, other, @count)
+  }
+
+  claim any best: List<Bool> {
+    respects(@sizes, best, @work_limit) and result == total_size(@sizes, best, @overhead, @count)
+  }
+
+  spec best = traced(@last, @count)
+  proof traced_is_best(@sizes, @work_limit, @overhead, @last, @least, best, @count)
+  prove respects(@sizes, best, @work_limit)
+  @total_changes + @least_added
+}

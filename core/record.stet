@@ -51,6 +51,8 @@ pub fn read(records: [u8], start: Size) -> Record? {
       and found.end == parsed.end
   }
 
+  claim if result is some(found) and found.shared <= 1 << 48 { parse(records, start) is not none }
+
   var at: Int = start
   shared = try Size.of(try leb128.read(records, edit at))
   ending_size = try Size.of(try leb128.read(records, edit at))

@@ -101,6 +101,17 @@ spec fn is_traced(is_restart: [Bool], last: [Size], start: Int) -> Bool {
   }
 }
 
+// The placement that `last` gives for the first `count` entries.
+spec fn traced(last: [Size], count: Int) -> [Bool] {
+  require 0 <= count <= last.size, every i in 0..last.size { last[i] <= i }
+  decreases count
+
+  claim result.size == count and is_traced(result, last[..count], 0) and (count == 0 or result[0])
+
+  if count == 0 { return [] }
+  traced(last, last[count - 1]) + range_list(last[count - 1], count).map(i => i == last[count - 1])
+}
+
 // The work and the size of a run from the restart point j to entry i.
 proof fn run_costs(sizes: [RecordSizes], is_restart: [Bool], overhead: Int, j: Int, i: Int) {
   require 0 <= j <= i < sizes.size, is_restart.size == sizes.size, is_restart[j]
