@@ -136,12 +136,26 @@ pub fn StringList.lookup_work(self, index: Int) -> Size? {
 }
 
 // The list as bytes that `load` takes. README.md has their layout.
-pub fn StringList.save(self) -> List<u8> { byte_list.save_as("text", @bytes) }
+pub fn StringList.save(self) -> List<u8> {
+  claim result == @saved_form()
+  claim never panics
+
+  byte_list.save_as("text", @bytes)
+}
+
+pub spec fn StringList.saved_form(self) -> [u8] { byte_list.saved_form("text", @bytes) }
 
 // Gives back the list that was saved. It refuses any bytes that saving wouldn't have written.
-pub fn StringList.load(saved_form: [u8]) -> StringList fails LoadError {
-  bytes = byte_list.load_as("text", saved_form)
-  if not byte_list.all_entries(bytes, text.is_text) { fail :invalid }
+pub fn StringList.load(given: [u8]) -> StringList fails LoadError {
+  claim if succeeds { result.saved_form() == given }
+  claim every list: StringList {
+    if list.saved_form() == given { succeeds and identical(result, list) }
+  }
+
+  claim never panics
+
+  bytes = byte_list.load_as("text", given)
+  if not text.has_only_text(bytes) { fail :invalid }
   StringList { size: bytes.size, is_sorted: bytes.is_sorted, work_limit: bytes.work_limit, bytes }
 }
 

@@ -5,7 +5,7 @@ import ./placement { Planner, RecordSizes }
 import ./record { Decoder, decoded_bytes }
 import ./saved { Contents, LoadError }
 
-part saving, proofs/byte_list
+part saving, proofs/byte_list, proofs/saving
 
 // The memory that a Restart takes.
 const restart_size = 16
@@ -33,6 +33,7 @@ pub type ByteList {
   claim @records == encoded(@entries, @is_restart, @size)
   claim are_restarts(@entries, @is_restart, @restarts, @size)
   claim @stored_size() == total_size(@entries, @is_restart, @size)
+  claim is_smallest(@entries, @is_restart, @work_limit)
 
 // An entry takes more work than the limit even when it's written in full. `index` is the first of
 // the longest entries, and `needed` is the lowest limit that the list can be built with.
@@ -561,6 +562,17 @@ pub spec fn total_size(entries: [[u8]], is_restart: [Bool], count: Int) -> Int {
   total_size(entries, is_restart, count - 1)
     + record_size(entries, count - 1, is_restart[count - 1])
     + if is_restart[count - 1] { restart_size } else { 0 }
+}
+
+// Whether no other placement within the limit takes less memory.
+pub spec fn is_smallest(entries: [[u8]], is_restart: [Bool], work_limit: Int) -> Bool {
+  opaque
+
+  is_restart.size == entries.size and every other: List<Bool> {
+    if respects(entries, other, work_limit) {
+      total_size(entries, is_restart, entries.size) <= total_size(entries, other, entries.size)
+    }
+  }
 }
 
 // Whether `indexes` has just the indexes of the restart points, in order.

@@ -3,12 +3,28 @@
 part of byte_list
 
 // The list as bytes that `load` takes. README.md has their layout.
-pub fn ByteList.save(self) -> List<u8> { save_as("bytes", self) }
+pub fn ByteList.save(self) -> List<u8> {
+  claim result == saved_form("bytes", self)
+  claim never panics
+
+  save_as("bytes", self)
+}
 
 // Gives back the list that was saved. It refuses any bytes that saving wouldn't have written.
-pub fn ByteList.load(saved_form: [u8]) -> ByteList fails LoadError { load_as("bytes", saved_form) }
+pub fn ByteList.load(given: [u8]) -> ByteList fails LoadError {
+  claim if succeeds { saved_form("bytes", result) == given }
+  claim every list: ByteList {
+    if saved_form("bytes", list) == given { succeeds and identical(result, list) }
+  }
+
+  claim never panics
+
+  load_as("bytes", given)
+}
 
 pub fn save_as(kind: [u8], list: ByteList) -> List<u8> {
+  claim result == saved_form(kind, list)
+
   saved.write(kind, Contents {
     work_limit: list.work_limit,
     size: list.size,
@@ -17,41 +33,158 @@ pub fn save_as(kind: [u8], list: ByteList) -> List<u8> {
   })
 }
 
-pub fn load_as(kind: [u8], bytes: [u8]) -> ByteList fails LoadError {
-  from_contents(saved.read(kind, bytes)) else fail :invalid
-}
-
-// Checks every rule of a list in one pass over its records, with only one entry in full at a time.
-fn from_contents(contents: Contents) -> ByteList? {
-  Contents { work_limit, size, restart_points, records } = contents
-  spec entries = entries_in(records, size)
-  spec is_restart = range_list(0, size).map(i => restart_points.has(i))
-
-  var planner = Planner.new(work_limit, restart_size, proof_only(sizes_of(entries)))
-  var decoder = Decoder.new(), offset: Size = 0, is_sorted = true, restarts = List<Restart>()
-  restarts.reserve_exact(restart_points.size)
-  for index in 0..size {
-    restarts_here = restart_points.get(restarts.size) == index
-    if restarts_here { restarts.push(Restart { index, offset }) }
-    step = try read_step(records, offset, decoder.entry(), restarts_here)
-    offset += decoder.advance(records, offset)
-    if offset - (try restarts.last()).offset > work_limit { return none }
-
-    is_sorted = is_sorted and step.is_in_order
-    _ = planner.add(step.sizes)
+pub fn load_as(kind: [u8], given: [u8]) -> ByteList fails LoadError {
+  claim if succeeds { saved_form(kind, result) == given }
+  claim every list: ByteList {
+    if saved_form(kind, list) == given { succeeds and identical(result, list) }
   }
 
-  if offset != records.size or restarts.size != restart_points.size { return none }
-  if records.size + restart_size * restarts.size > planner.least_size() { return none }
+  claim never panics
+
+  prove every list: ByteList {
+    (saved_form(kind, list) == given) == saved.holds(
+      given,
+      kind,
+      list.work_limit,
+      list.size,
+      indexes_of(list.restarts),
+      list.records,
+    )
+  } by {
+    saved.only_layout_holds(
+      given,
+      kind,
+      list.work_limit,
+      list.size,
+      indexes_of(list.restarts),
+      list.records,
+    )
+  }
+
+  from_contents(saved.read(kind, given)) else fail :invalid
+}
+
+fn from_contents(contents: Contents) -> ByteList? {
+  claim if result is some(list) { has_contents(list, contents) }
+  claim every list: ByteList {
+    if has_contents(list, contents) { result is some(found) and identical(found, list) }
+  }
+
+  claim never panics
+
+  Contents { work_limit, size, restart_points, records } = contents
+  spec entries = entries_in(records, size)
+  spec is_restart = placement_of(restart_points, size)
+  prove every list: ByteList {
+    if has_contents(list, contents) {
+      list.entries == entries and list.is_restart == is_restart and is_table(restart_points, size)
+    }
+  } by {
+    contents_read_back(list)
+  }
+
+  if not is_valid_table(restart_points, size) { return none }
+  found = try check_records(contents, proof_only(entries), proof_only(is_restart))
+  if records.size + restart_size * found.restarts.size > found.least_size { return none }
+
   ByteList {
     size,
-    is_sorted,
+    is_sorted: found.is_sorted,
     work_limit,
     records: copy records,
-    restarts,
+    restarts: take found.restarts,
     entries: proof_only(entries),
     is_restart: proof_only(is_restart),
   }
+}
+
+// Whether the restart points begin with the first entry, rise, and stay inside the list.
+fn is_valid_table(points: [Size], size: Size) -> Bool {
+  claim result == is_table(points, size)
+
+  last = points.last() else return size == 0
+  for row in 1..points.size {
+    invariant every r in 0..row {
+      every q in 0..r { points[q] < points[r] }
+    }
+
+    if points[row - 1] >= points[row] { return false }
+  }
+
+  points[0] == 0 and last < size
+}
+
+// What a list's records show. `least_size` is what it would take with the best placement.
+data Findings { restarts: List<Restart>, is_sorted: Bool, least_size: i128 }
+
+// Returns none unless the records are just what a build would write for these restart points, and
+// each lookup is within the limit. It makes one pass, with only one entry in full at a time.
+fn check_records(
+  contents: Contents,
+  entries: ProofOnly<List<List<u8>>>,
+  is_restart: ProofOnly<List<Bool>>,
+) -> Findings? {
+  proved require is_table(contents.restart_points, contents.size)
+  proved require entries == entries_in(contents.records, contents.size)
+  proved require is_restart == placement_of(contents.restart_points, contents.size)
+
+  claim (result is not none)
+    == (contents.records == encoded(entries, is_restart, contents.size)
+      and respects(entries, is_restart, contents.work_limit))
+  claim if result is some(found) {
+    are_restarts(entries, is_restart, found.restarts, contents.size)
+      and indexes_of(found.restarts) == contents.restart_points
+      and found.is_sorted == is_in_order(entries)
+      and contents.records.size + restart_size * found.restarts.size
+        == total_size(entries, is_restart, contents.size)
+      and (total_size(entries, is_restart, contents.size) <= found.least_size)
+        == is_smallest(entries, is_restart, contents.work_limit)
+  }
+
+  claim never panics
+
+  Contents { work_limit, size, restart_points, records } = contents
+  spec sizes = sizes_of(entries)
+  proof sizes_are_consistent(entries, sizes)
+
+  var planner = Planner.new(work_limit, restart_size, proof_only(sizes))
+  var decoder = Decoder.new(), offset: Size = 0, is_sorted = true, restarts = List<Restart>()
+  restarts.reserve_exact(restart_points.size)
+  for index in 0..size {
+    invariant index <= offset <= records.size and offset == start_in(records, index)
+    invariant records[..offset] == encoded(entries, is_restart, index)
+    invariant decoder.entry() == entry_in(records, index - 1)
+    invariant are_restarts(entries, is_restart, restarts, index)
+    invariant restarts.size <= restart_points.size
+      and every r in 0..restarts.size { restarts[r].index == restart_points[r] }
+    invariant restarts.size == restart_points.size or index <= restart_points[restarts.size]
+    invariant offset + restart_size * restarts.size == total_size(entries, is_restart, index)
+    invariant every i in 0..index { work(entries, is_restart, i) <= work_limit }
+    invariant is_sorted == is_in_order(entries[..index])
+    invariant planner.is_at(sizes, work_limit, restart_size, index)
+
+    restarts_here = restart_points.get(restarts.size) == index
+    prove restarts_here == is_restart[index]
+    if restarts_here { restarts.push(Restart { index, offset }) }
+    prove are_restarts(entries, is_restart, restarts, index + 1)
+    proof encoded_grows(entries, is_restart, index + 1, size)
+    step =
+      try read_step(records, offset, decoder.entry(), restarts_here, proof_only(entries[index]))
+    offset += decoder.advance(records, offset)
+
+    restart = restarts[restarts.size - 1]
+    proof work_is_span(entries, is_restart, restart.index, index)
+    if offset - restart.offset > work_limit { return none }
+
+    is_sorted = is_sorted and step.is_in_order
+    proof full_is_least_work(entries, sizes, is_restart, index)
+    _ = planner.add(step.sizes)
+  }
+
+  if offset != records.size { return none }
+  least_size = planner.least_size()
+  proof smallest_is_least(entries, sizes, is_restart, work_limit, least_size)
+  Findings { restarts, is_sorted, least_size }
 }
 
 // How an entry stands to the one before it.
@@ -59,12 +192,47 @@ data Step { sizes: RecordSizes, is_in_order: Bool }
 
 // Returns none unless the record at `offset` is just what a build would write after `previous`. It
 // doesn't look at the shared bytes, since a short record may stand for a long entry.
-inline fn read_step(records: [u8], offset: Size, previous: [u8], is_restart: Bool) -> Step? {
+inline fn read_step(
+  records: [u8],
+  offset: Size,
+  previous: [u8],
+  is_restart: Bool,
+  entry: ProofOnly<List<u8>>,
+) -> Step? {
+  proved require entry == entry_after(previous, records, offset) and previous.size <= offset
+
+  spec common = common_size(entry, previous)
+  spec kept = if is_restart { 0 } else { common }
+  claim (result is not none) == appears_at(records, record.encoding(kept, entry[kept..]), offset)
+  claim if result is some(step) {
+    record.parse(records, offset) is some(parsed)
+      and parsed.shared == kept
+      and parsed.end == offset + record.size_of(kept, entry.size - kept)
+      and step.sizes.full == record.size_of(0, entry.size)
+      and step.sizes.change == record.size_of(common, entry.size - common)
+      and step.is_in_order == not entry.less(previous)
+  }
+
+  claim never panics
+
+  prove if appears_at(records, record.encoding(kept, entry[kept..]), offset) {
+    record.parse(records, offset) == record.Parsed {
+      shared: kept,
+      ending: entry[kept..],
+      end: offset + record.size_of(kept, entry.size - kept),
+    }
+  } by {
+    record.reads_back(records, offset, kept, entry[kept..])
+  }
+
   found = try record.read(records, offset)
   if found.end - offset != record.stored_size(found.shared, found.ending.size) { return none }
+  proof record.is_as_written(records, offset)
 
   rest = compare(found.ending, try previous.slice(found.shared, previous.size))
+  proof comparison.resumes(entry, previous, found.shared)
   shared = found.shared + rest.matched
+  prove shared == common
   if found.shared != (if is_restart { 0 } else { shared }) { return none }
 
   Step {
@@ -76,8 +244,14 @@ inline fn read_step(records: [u8], offset: Size, previous: [u8], is_restart: Boo
 // Whether every entry passes a test. The test is told how many bytes were kept from the entry
 // before, and mustn't go through those again, or its time would grow with the entries' full size.
 pub fn all_entries(list: ByteList, passes: pure fn([u8], Size) -> Bool) -> Bool {
+  claim result == every i in 0..list.size { passes(list.entries[i], shared_at(list, i)) }
+
   var decoder = Decoder.new(), offset: Size = 0
   for index in 0..list.size {
+    invariant offset == list.offset(index)
+    invariant index == 0 or decoder.entry() == list.entries[index - 1]
+    invariant every i in 0..index { passes(list.entries[i], shared_at(list, i)) }
+
     offset = list.decode_next(edit decoder, offset, proof_only(index))
     if not passes(decoder.entry(), decoder.shared) { return false }
   }
@@ -87,34 +261,24 @@ pub fn all_entries(list: ByteList, passes: pure fn([u8], Size) -> Bool) -> Bool 
 
 // The claims above are written in terms of these definitions.
 
-// Where record i starts, or the end if one before it isn't whole.
-spec fn start_in(records: [u8], i: Int) -> Int {
-  claim 0 <= result <= records.size
+// The bytes that a list is saved as.
+pub spec fn saved_form(kind: [u8], list: ByteList) -> [u8] {
+  saved.layout(kind, list.work_limit, list.size, indexes_of(list.restarts), list.records)
+}
 
-  if i <= 0 {
-    0
+spec fn indexes_of(restarts: [Restart]) -> [Size] { restarts.map(restart => restart.index) }
+
+// How many bytes entry i keeps from the one before it.
+pub spec fn shared_at(list: ByteList, i: Int) -> Int {
+  require 0 <= i < list.size
+
+  claim 0 <= result <= list.entries[i].size
+  claim if i == 0 {
+    result == 0
   } else {
-    record.parse(records, start_in(records, i - 1))?.end else records.size
+    result <= list.entries[i - 1].size
+      and list.entries[i][..result] == list.entries[i - 1][..result]
   }
-}
 
-// What record i says that its entry is. It's empty if that makes no sense.
-spec fn entry_in(records: [u8], i: Int) -> [u8] {
-  claim result.size <= start_in(records, i + 1)
-
-  if i < 0 { return [] }
-  previous = entry_in(records, i - 1)
-  parsed = record.parse(records, start_in(records, i)) else return []
-  if parsed.shared <= previous.size { previous[..parsed.shared] + parsed.ending } else { [] }
-}
-
-spec fn entries_in(records: [u8], count: Int) -> [[u8]] {
-  range_list(0, count).map(i => entry_in(records, i))
-}
-
-spec fn sizes_of(entries: [[u8]]) -> [RecordSizes] {
-  range_list(0, entries.size).map(i => RecordSizes {
-    full: record_size(entries, i, true),
-    change: record_size(entries, i, false),
-  })
+  stored_shared(list.entries, i, list.is_restart[i])
 }

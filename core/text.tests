@@ -14,7 +14,7 @@ test "it agrees with a check of the whole entry, wherever the shared bytes end" 
   for shared in 0..=previous.size {
     for ending in endings {
       entry = concat([previous[..shared], ending])
-      expect is_text(entry, shared) == (entry.utf8() is not none)
+      expect ends_as_text(entry, shared) == (entry.utf8() is not none)
     }
   }
 }
