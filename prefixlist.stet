@@ -314,27 +314,50 @@ pub fn SymbolList.lookup_work(self, index: Int) -> Size? {
 
 // The list as bytes that `load` takes. README.md has their layout.
 pub fn SymbolList.save<T: SavedSymbol>(self) -> List<u8> {
+  claim result == @saved_form() and symbol.has_codes<T>(@entries)
+
   // A mistake in a user's own SavedSymbol would give bytes that never load, so it's caught here.
-  if not byte_list.all_entries(@bytes, (entry, shared) => symbol.is_symbols<T>(entry, shared)) {
+  proof symbol.entries_read_back<T>(@bytes.entries, @entries)
+  if not symbol.has_only_symbols<T>(@bytes) {
     panic("a SavedSymbol's has_code has to accept each of its codes")
   }
 
   byte_list.save_as(symbol.kind<T>(), @bytes)
 }
 
+pub spec fn SymbolList.saved_form<T: SavedSymbol>(self) -> [u8] {
+  byte_list.saved_form(symbol.kind<T>().bytes, @bytes)
+}
+
 // Gives back the list that was saved. It refuses any bytes that saving wouldn't have written.
-pub fn SymbolList.load<T: SavedSymbol>(saved_form: [u8]) -> SymbolList<T> fails LoadError {
-  bytes = byte_list.load_as(symbol.kind<T>(), saved_form)
-  if not byte_list.all_entries(bytes, (entry, shared) => symbol.is_symbols<T>(entry, shared)) {
-    fail :invalid
+pub fn SymbolList.load<T: SavedSymbol>(given: [u8]) -> SymbolList<T> fails LoadError {
+  claim if succeeds {
+    result.saved_form() == given and symbol.has_codes<T>(result.entries)
   }
 
+  claim every list: SymbolList<T> {
+    if list.saved_form() == given and symbol.has_codes<T>(list.entries) {
+      succeeds and identical(result, list)
+    }
+  } by {
+    symbol.entries_read_back<T>(list.bytes.entries, list.entries)
+  }
+
+  claim never panics
+
+  bytes = byte_list.load_as(symbol.kind<T>(), given)
+  if not symbol.has_only_symbols<T>(bytes) { fail :invalid }
+
+  spec entries = bytes.entries.map(entry => symbol.symbols_in<T>(entry))
+  proof symbol.entries_write_back<T>(bytes.entries)
+  proof symbol.entries_read_back<T>(bytes.entries, entries)
+  proof symbol.same_order<T>(bytes.entries, entries)
   SymbolList {
     size: bytes.size,
     is_sorted: bytes.is_sorted,
     work_limit: bytes.work_limit,
     bytes,
-    entries: proof_only(bytes.entries.map(entry => symbol.symbols_in<T>(entry))),
+    entries: proof_only(entries),
   }
 }
 

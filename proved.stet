@@ -1,6 +1,8 @@
 // Generic code is only proved for the types that it's given. This gives SymbolList each symbol type
 // that comes with the package, and adds the rules that only hold for those.
-import ./prefixlist { LimitTooLow, NotSorted, Symbol, SymbolEntries, SymbolList }
+import ./prefixlist {
+  LimitTooLow, LoadError, NotSorted, SavedSymbol, Symbol, SymbolEntries, SymbolList,
+}
 import ./core/record { decoded_bytes }
 import ./core/symbol
 
@@ -55,13 +57,27 @@ proof fn codes_keep_order<T: Symbol + Ordered>(a: [T], b: [T]) {
   if a.size > 0 and b.size > 0 { codes_keep_order(a[1..], b[1..]) }
 }
 
-// The arguments don't matter, since each function is proved for all of them.
-fn for_type<T: Symbol + Ordered>() {
-  _ = comes_back<T>([[]], 2, 0)
-  build_and_search<T>([], 0, [])
+// Builds a list, saves it and loads it again.
+fn is_loaded_as_saved<T: SavedSymbol>(entries: [List<T>], work_limit: Size) -> ProofOnly<Bool> {
+  claim if succeeds { result }
+  claim never fails LoadError(_)
+
+  // No value of these types fails the check that's there for a user's own symbols.
+  claim never panics
+
+  list = SymbolList<T>.new(entries, work_limit)
+  loaded = SymbolList<T>.load(list.save())
+  proof_only(identical(loaded, list))
 }
 
-pub fn for_each_type() fails LimitTooLow | NotSorted {
+// The arguments don't matter, since each function is proved for all of them.
+fn for_type<T: SavedSymbol + Ordered>() {
+  _ = comes_back<T>([[]], 2, 0)
+  build_and_search<T>([], 0, [])
+  _ = is_loaded_as_saved<T>([], 0)
+}
+
+pub fn for_each_type() fails LimitTooLow | LoadError | NotSorted {
   for_type<u8>()
   for_type<u16>()
   for_type<u32>()

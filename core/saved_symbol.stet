@@ -85,26 +85,75 @@ pub fn kind<T: SavedSymbol>() -> Text {
   if T.built_in is none { "{T.width}:{T.name}" } else { T.name }
 }
 
+// Whether each entry is whole symbols of this type.
+pub fn has_only_symbols<T: SavedSymbol>(list: ByteList) -> Bool {
+  claim result == every entry in list.entries { are_own_from<T>(entry, 0) }
+
+  proof endings_decide<T>(list, list.size)
+  byte_list.all_entries(list, (entry, shared) => ends_as_symbols<T>(entry, shared))
+}
+
 // Whether an entry is whole symbols, given that its first `shared` bytes are the start of one that
 // is.
-pub fn is_symbols<T: SavedSymbol>(entry: [u8], shared: Size) -> Bool {
+fn ends_as_symbols<T: SavedSymbol>(entry: [u8], shared: Size) -> Bool {
+  claim result == are_own_from<T>(entry, shared)
+
   if not (1 <= T.width <= 8) or entry.size % T.width != 0 { return false }
   for index in shared / T.width..entry.size / T.width {
-    if not is_own_code<T>(read_code(entry.chunk(index, T.width))) { return false }
+    invariant every i in shared / T.width..index { is_own<T>(code_at<T>(entry, i)) }
+
+    code = read_code(entry.chunk(index, T.width))
+    prove code == code_at<T>(entry, index)
+    if symbol_for<T>(code) is none { return false }
   }
 
   true
 }
 
-// If a type said that it has a code that none of its values gives, a search would miss that symbol.
-fn is_own_code<T: SavedSymbol>(code: u64) -> Bool {
+// The symbol that has a code, if there is one.
+fn symbol_for<T: SavedSymbol>(code: u64) -> T? {
+  claim (result is not none) == is_own<T>(code)
+  claim if result is some(symbol) { symbol == T.from_code(code) }
+  claim never panics
+  claim terminates
+
+  if not T.has_code(code) { return none }
+
+  // A type may say that it has a code that none of its values gives. A search would miss that one.
+  symbol = T.from_code(code)
+  if symbol.code() == code { symbol } else { none }
+}
+
+// The claims above are written in terms of these definitions.
+
+spec fn is_own<T: SavedSymbol>(code: u64) -> Bool {
   T.has_code(code) and T.from_code(code).code() == code
 }
 
-// The symbols that some bytes stand for.
-pub spec fn symbols_in<T: Symbol>(bytes: [u8]) -> [T] {
-  require 1 <= T.width <= 8
+spec fn code_at<T: Symbol>(bytes: [u8], i: Int) -> u64 {
+  require 1 <= T.width <= 8, 0 <= i < bytes.size / T.width
 
-  range_list(0, bytes.size / T.width)
-    .map(i => T.from_code(u64(big_endian(bytes[i * T.width..i * T.width + T.width]))))
+  u64(big_endian(bytes[i * T.width..i * T.width + T.width]))
+}
+
+// Whether some bytes are whole codes, and those that end after `start` are all the type's own.
+pub spec fn are_own_from<T: SavedSymbol>(bytes: [u8], start: Int) -> Bool {
+  require start >= 0
+
+  1 <= T.width <= 8
+    and bytes.size % T.width == 0
+    and every i in start / T.width..bytes.size / T.width { is_own<T>(code_at<T>(bytes, i)) }
+}
+
+// The symbols that some bytes stand for.
+pub spec fn symbols_in<T: SavedSymbol>(bytes: [u8]) -> [T] {
+  if not (1 <= T.width <= 8) { return [] }
+  range_list(0, bytes.size / T.width).filter_map(i => symbol_for<T>(code_at<T>(bytes, i)))
+}
+
+// Whether the type says that it has the code of each of these symbols.
+pub spec fn has_codes<T: SavedSymbol>(entries: [List<T>]) -> Bool {
+  every entry in entries {
+    every symbol in entry { T.has_code(symbol.code()) }
+  }
 }

@@ -1,7 +1,9 @@
 // Writes sequences of symbols as bytes. Each symbol is its code, in a fixed number of bytes with
 // the highest first, so the bytes sort and share prefixes just as the sequences do.
 
-part saved_symbol, proofs/symbol
+import ./byte_list { ByteList, shared_at }
+
+part saved_symbol, proofs/symbol, proofs/saved_symbol
 
 // A value that can be numbered. Sequences are sorted by their symbols' codes.
 //
