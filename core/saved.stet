@@ -37,8 +37,7 @@ pub data Contents { work_limit: Size, size: Size, restart_points: List<Size>, re
 
 // `kind` says what the entries are made of.
 pub fn write(kind: [u8], contents: Contents) -> List<u8> {
-  claim result
-    == layout(kind, contents.work_limit, contents.size, contents.restart_points, contents.records)
+  claim result == layout(kind, contents)
   claim never panics
 
   var bytes = List<u8>()
@@ -69,16 +68,9 @@ pub fn write(kind: [u8], contents: Contents) -> List<u8> {
 pub fn read(kind: [u8], bytes: [u8]) -> Contents fails LoadError {
   from bytes
 
-  claim if succeeds {
-    holds(bytes, kind, result.work_limit, result.size, result.restart_points, result.records)
-  }
-
+  claim if succeeds { holds(bytes, kind, result) }
   claim every contents: Contents {
-    if holds(
-      bytes, kind, contents.work_limit, contents.size, contents.restart_points, contents.records,
-    ) {
-      succeeds and result == contents
-    }
+    if holds(bytes, kind, contents) { succeeds and result == contents }
   }
 
   claim (fails :not_a_saved_list) == not bytes.starts_with(magic)
@@ -128,25 +120,23 @@ fn read_size(bytes: [u8], at: Size) -> Size? {
 
 // The claims above are written in terms of these definitions.
 
-pub spec fn layout(
-  kind: [u8],
-  work_limit: Size,
-  size: Size,
-  points: [Size],
-  records: [u8],
-) -> [u8] {
+pub spec fn layout(kind: [u8], contents: Contents) -> [u8] {
   opaque
 
-  body = magic.bytes
+  body_of(kind, contents)
+    + big_endian_bytes(crc.crc32_of(0, body_of(kind, contents)), checksum_size)
+}
+
+spec fn body_of(kind: [u8], contents: Contents) -> [u8] {
+  magic.bytes
     + big_endian_bytes(version, 4)
     + big_endian_bytes(kind.size, 8)
-    + big_endian_bytes(work_limit, 8)
-    + big_endian_bytes(size, 8)
-    + big_endian_bytes(points.size, 8)
+    + big_endian_bytes(contents.work_limit, 8)
+    + big_endian_bytes(contents.size, 8)
+    + big_endian_bytes(contents.restart_points.size, 8)
     + kind
-    + table_of(points)
-    + records
-  body + big_endian_bytes(crc.crc32_of(0, body), 4)
+    + table_of(contents.restart_points)
+    + contents.records
 }
 
 spec fn table_of(points: [Size]) -> [u8] {
@@ -162,22 +152,17 @@ spec fn has_right_checksum(bytes: [u8]) -> Bool {
 }
 
 // The same as `layout`, but field by field, as a reader sees it.
-pub spec fn holds(
-  bytes: [u8],
-  kind: [u8],
-  work_limit: Size,
-  size: Size,
-  points: [Size],
-  records: [u8],
-) -> Bool {
+pub spec fn holds(bytes: [u8], kind: [u8], contents: Contents) -> Bool {
+  points = contents.restart_points
+  records = contents.records
   table_at = kind_at + kind.size
   records_at = table_at + 8 * points.size
   bytes.size == records_at + records.size + checksum_size
     and bytes[..version_at] == magic.bytes
     and big_endian(bytes[version_at..kind_size_at]) == version
     and number_at(bytes, kind_size_at) == kind.size
-    and number_at(bytes, work_limit_at) == work_limit
-    and number_at(bytes, size_at) == size
+    and number_at(bytes, work_limit_at) == contents.work_limit
+    and number_at(bytes, size_at) == contents.size
     and number_at(bytes, restart_count_at) == points.size
     and bytes[kind_at..table_at] == kind
     and (every row in 0..points.size { number_at(bytes, table_at + 8 * row) == points[row] })

@@ -42,32 +42,18 @@ pub fn load_as(kind: [u8], given: [u8]) -> ByteList fails LoadError {
   claim never panics
 
   prove every list: ByteList {
-    (saved_form(kind, list) == given) == saved.holds(
-      given,
-      kind,
-      list.work_limit,
-      list.size,
-      indexes_of(list.restarts),
-      list.records,
-    )
+    (saved_form(kind, list) == given) == saved.holds(given, kind, contents_of(list))
   } by {
-    saved.only_layout_holds(
-      given,
-      kind,
-      list.work_limit,
-      list.size,
-      indexes_of(list.restarts),
-      list.records,
-    )
+    saved.only_layout_holds(given, kind, contents_of(list))
   }
 
   from_contents(saved.read(kind, given)) else fail :invalid
 }
 
 fn from_contents(contents: Contents) -> ByteList? {
-  claim if result is some(list) { has_contents(list, contents) }
+  claim if result is some(list) { contents_of(list) == contents }
   claim every list: ByteList {
-    if has_contents(list, contents) { result is some(found) and identical(found, list) }
+    if contents_of(list) == contents { result is some(found) and identical(found, list) }
   }
 
   claim never panics
@@ -76,7 +62,7 @@ fn from_contents(contents: Contents) -> ByteList? {
   spec entries = entries_in(records, size)
   spec is_restart = placement_of(restart_points, size)
   prove every list: ByteList {
-    if has_contents(list, contents) {
+    if contents_of(list) == contents {
       list.entries == entries and list.is_restart == is_restart and is_table(restart_points, size)
     }
   } by {
@@ -262,8 +248,15 @@ pub fn all_entries(list: ByteList, passes: pure fn([u8], Size) -> Bool) -> Bool 
 // The claims above are written in terms of these definitions.
 
 // The bytes that a list is saved as.
-pub spec fn saved_form(kind: [u8], list: ByteList) -> [u8] {
-  saved.layout(kind, list.work_limit, list.size, indexes_of(list.restarts), list.records)
+pub spec fn saved_form(kind: [u8], list: ByteList) -> [u8] { saved.layout(kind, contents_of(list)) }
+
+spec fn contents_of(list: ByteList) -> Contents {
+  Contents {
+    work_limit: list.work_limit,
+    size: list.size,
+    restart_points: indexes_of(list.restarts),
+    records: list.records,
+  }
 }
 
 spec fn indexes_of(restarts: [Restart]) -> [Size] { restarts.map(restart => restart.index) }

@@ -6,19 +6,12 @@ proof fn table_rows(points: [Size]) {
   if points.size > 0 { table_rows(points[..points.size - 1]) }
 }
 
-proof fn layout_holds(kind: [u8], work_limit: Size, size: Size, points: [Size], records: [u8]) {
-  require kind.size <= 1 << 56, points.size <= 1 << 56
+proof fn layout_holds(kind: [u8], contents: Contents) {
+  require kind.size <= 1 << 56
 
-  claim holds(
-    layout(kind, work_limit, size, points, records),
-    kind,
-    work_limit,
-    size,
-    points,
-    records,
-  )
+  claim holds(layout(kind, contents), kind, contents)
 
-  table_rows(points)
+  table_rows(contents.restart_points)
 }
 
 proof fn same_table(bytes: [u8], at: Int, points: [Size]) {
@@ -42,37 +35,20 @@ proof fn same_number(bytes: [u8], at: Int, size: Int) {
 }
 
 // There's only one way to save any contents.
-pub proof fn only_layout_holds(
-  bytes: [u8],
-  kind: [u8],
-  work_limit: Size,
-  size: Size,
-  points: [Size],
-  records: [u8],
-) {
-  require kind.size <= 1 << 56, points.size <= 1 << 56
+pub proof fn only_layout_holds(bytes: [u8], kind: [u8], contents: Contents) {
+  require kind.size <= 1 << 56
 
-  claim holds(bytes, kind, work_limit, size, points, records)
-    == (bytes == layout(kind, work_limit, size, points, records))
+  claim holds(bytes, kind, contents) == (bytes == layout(kind, contents))
 
-  layout_holds(kind, work_limit, size, points, records)
-  if holds(bytes, kind, work_limit, size, points, records) {
+  layout_holds(kind, contents)
+  if holds(bytes, kind, contents) {
     same_number(bytes, version_at, 4)
     same_number(bytes, kind_size_at, 8)
     same_number(bytes, work_limit_at, 8)
     same_number(bytes, size_at, 8)
     same_number(bytes, restart_count_at, 8)
-    same_table(bytes, kind_at + kind.size, points)
+    same_table(bytes, kind_at + kind.size, contents.restart_points)
     same_number(bytes, bytes.size - 4, 4)
-    prove bytes[..bytes.size - 4]
-      == magic.bytes
-        + big_endian_bytes(version, 4)
-        + big_endian_bytes(kind.size, 8)
-        + big_endian_bytes(work_limit, 8)
-        + big_endian_bytes(size, 8)
-        + big_endian_bytes(points.size, 8)
-        + kind
-        + table_of(points)
-        + records
+    prove bytes[..bytes.size - 4] == body_of(kind, contents)
   }
 }

@@ -3,13 +3,6 @@ part of byte_list
 // Any contents at all stand for some entries and some placement, which these definitions give.
 // Loading then checks that a list of those would be saved as the same contents.
 
-spec fn has_contents(list: ByteList, contents: Contents) -> Bool {
-  list.work_limit == contents.work_limit
-    and list.size == contents.size
-    and indexes_of(list.restarts) == contents.restart_points
-    and list.records == contents.records
-}
-
 spec fn is_table(points: [Size], size: Int) -> Bool {
   (size == 0 or (points.size > 0 and points[0] == 0)) and every r in 0..points.size {
     points[r] < size and every q in 0..r { points[q] < points[r] }
