@@ -23,11 +23,13 @@ demo/main.stet is a longer example.
 | Call | What it does |
 |-|-|
 | `new(entries, work_limit)` | Builds the list, in linear time. Entries may be empty, repeated or in any order. Fails with `LimitTooLow { index, needed }` if an entry is over the limit even in full. `needed` is the lowest limit that works. |
-| `size`, `is_sorted`, `work_limit` | The number of entries, whether each is at least the one before it, and the limit that the list was built with. |
+| `size`, `is_sorted`, `work_limit` | The number of entries, whether each is at least the one before it, and the limit on a lookup's work. |
 | `get(index)` | The entry, or none if the index is out of range. |
 | `iter(start = 0)`, `iter_range(start, end)` | The entries from `start` on, or up to but not including `end`. Like a slice, it panics unless `0 <= start <= end <= size`. |
 | `prefix_range(prefix)` | The `IndexRange { start, end }` of the entries that begin with the prefix. If there are none, it's empty, and is where the prefix would go. Fails with `NotSorted` if the entries weren't sorted. |
 | `stored_size()`, `restart_points()`, `lookup_work(index)` | What the list takes in bytes, where it restarts, and what one lookup costs. |
+| `save()` | The list as bytes. They're at most 64 more than `stored_size()`, plus the name of your own symbol type. |
+| `load(bytes)` | The list that was saved, as in `StringList.load(bytes)`. Fails with a `LoadError`. |
 
 Text is in order when its bytes are, which is how `sorted()` leaves it. So "Z" comes before "a".
 
@@ -39,7 +41,7 @@ An entry's record is two lengths and its ending. A length takes one byte up to 1
 
 Starting an iteration and taking its first entry costs one lookup, and each entry after that costs one record. A search is two binary searches over the restart points, each followed by at most the limit's worth of decoding and comparing.
 
-A higher limit gives a smaller list and slower lookups. These are from bench/main.stet, with five million made-up entries, read at random. Each list was built in about a second or less, and iterating took 15 to 35 ns an entry.
+A higher limit gives a smaller list and slower lookups. These are from bench/main.stet, with five million made-up entries, read at random. Each list was built in about a second, and iterating took 15 to 35 ns an entry.
 
 | Entries | In full | Limit | Stored | `get` | `prefix_range` |
 |-|-:|-:|-:|-:|-:|
@@ -72,6 +74,66 @@ fn main() {
 }
 ```
 
+## Saving and loading
+Build a list once, and ship it or keep it on disk. The package touches no files, so you store the bytes.
+
+```stet
+import io
+import local/prefixlist { StringList }
+
+fn main() {
+  built = StringList.new(["car", "card", "care", "cat", "dog"], work_limit: 256)
+  io.save("words.list", built.save())
+
+  words = StringList.load(io.read("words.list"))
+  Console.print("{words.get(3) else "no such entry"}, within {words.work_limit}")  // cat, within 256
+}
+```
+
+A loaded list gives every answer that the saved one did, and saves as the same bytes. The same entries and limit save as the same bytes on any machine.
+
+The bytes may be damaged, or made by anyone. Loading checks every rule of a built list, and fails with the first of these `LoadError`s that applies:
+
+| Reason | Means |
+|-|-|
+| `:not_a_saved_list` | The bytes don't begin with the mark. |
+| `:unknown_version(number)` | They have a version that this package can't read. |
+| `:another_kind` | Their checksum is right, but they're of another kind. Text loads only as text, bytes as bytes, and symbols as the very type that was saved. |
+| `:invalid` | Anything else that saving wouldn't have written. |
+
+The checksum only catches accidents. Someone who can change the bytes can give you a different valid list.
+
+Neither call holds all the entries in full, so time and memory grow only with the saved bytes. These are the five million entries from above, timed by bench/main.stet. The peak is the resident memory of a program that reads the file and loads it, so it includes the given bytes.
+
+| Entries | Limit | Stored | Saved | Build | `save` | `load` | Peak while loading |
+|-|-:|-:|-:|-:|-:|-:|-:|
+| Words | 256 | 21 MB | 20 MB | 1.1 s | 9 ms | 0.23 s | 42 MB |
+| Words | 1024 | 19 MB | 19 MB | 1.1 s | 8 ms | 0.27 s | 39 MB |
+| Paths | 256 | 123 MB | 119 MB | 1.2 s | 54 ms | 0.42 s | 248 MB |
+| Paths | 1024 | 95 MB | 94 MB | 1.2 s | 41 ms | 0.33 s | 192 MB |
+
+To save or load symbols of your own type, make it a `SavedSymbol` too. Without that, only those two calls don't compile. Its name and width identify it, so change the name if its codes change their meaning.
+
+```stet
+import local/prefixlist { SavedSymbol, Symbol, SymbolList }
+
+type Move = left | right | forward
+
+Move is Symbol, SavedSymbol {
+  width = 1
+  name = "Move"
+
+  fn code(self) -> u64 { u64(Int(self)) }
+  fn has_code(code: u64) -> Bool { code < 3 }  // Loading gives from_code no other codes.
+  fn from_code(code: u64) -> Move { Move.all[Int(code)] }
+}
+
+fn main() {
+  bytes = SymbolList<Move>.new([[:left], [:left, :forward], [:right]], work_limit: 64).save()
+  Console.print("{SymbolList<Move>.load(bytes).iter(1).list()}")  // [[left, forward], [right]]
+}
+```
+
 ## The saved layout
 This is version 1. The numbers in the table are unsigned, with the highest byte first.
 
@@ -90,6 +152,33 @@ This is version 1. The numbers in the table are unsigned, with the highest byte 
 
 A record is the number of bytes that its entry shares with the start of the one before, the size of its ending, and that ending. The two numbers are unsigned LEB128, in as few bytes as they take: seven bits to a byte, lowest first, with the top bit set in all but the last. A restart point shares 0 bytes. Any other entry shares all that it can, even part of a character or a symbol.
 
+| The kind | Each entry is |
+|-|-|
+| `bytes` | Any bytes |
+| `text` | Valid UTF-8 |
+| `u8`, `u16`, `u32`, `u64` | Codes of 1, 2, 4 or 8 bytes. A code is the number itself |
+| `i8`, `i16`, `i32`, `Int` | Codes of 1, 2, 4 or 8 bytes. A code is the number plus 2^7, 2^15, 2^31 or 2^63 |
+| `Char` | Codes of 3 bytes. A code is the code point, up to 10FFFF in hex and not from D800 to DFFF |
+| Your type's width, a colon and its name, as in `1:Move` | Codes of that width that the type has |
+
+A code has its highest byte first. Sortedness isn't saved, since loading works it out.
+
+No lookup may be over the limit, and no other placement of restart points within the limit may be smaller, both as "Work and size" counts them. So a restart point counts as 16 bytes, though it's saved in 8. Any equally small placement loads, and is kept. Among those, a build puts the last restart point as late as it can, and then does the same for the entries before that one.
+
+For example, the text entries "a" and "a" at limit 256 are:
+
+```text
+50 46 58 4C 49 53 54 0A  00 00 00 01    the mark and the version
+00 00 00 00 00 00 00 04                 K
+00 00 00 00 00 00 01 00                 the limit
+00 00 00 00 00 00 00 02                 the number of entries
+00 00 00 00 00 00 00 01                 R
+74 65 78 74                             "text"
+00 00 00 00 00 00 00 00                 a restart point at 0
+00 01 61  01 00                         the two records
+74 17 C1 20                             the checksum
+```
+
 ## What's proved
 For a `ByteList`, a `StringList`, and a `SymbolList` of any of the nine types above:
 - **Entries.** `get` returns exactly the entry that was given at that index, or none outside the list. An iterator gives exactly the entries of its range, in order.
@@ -97,7 +186,8 @@ For a `ByteList`, a `StringList`, and a `SymbolList` of any of the nine types ab
 - **Size.** No other placement of restart points within the limit makes the list smaller. `stored_size` and `restart_points` describe the placement that was chosen.
 - **Refusal.** A build is refused only if no placement meets the limit, which is exactly when some entry's full record is over it. `LimitTooLow` names the first of the longest entries, and the lowest limit that works.
 - **Search.** It returns just the entries that begin with the prefix, and an empty range is where its prefix would go. It's refused, and `is_sorted` is false, exactly when the entries weren't in order.
-- **Panics.** Building, `get`, iterating within the list and searching never panic.
+- **Saving and loading.** The bytes that a list saves always load, as a list that's the same in every way. Any bytes that load are just what the loaded list saves as, and everything above about entries, work, size and search holds of that list too.
+- **Panics.** Building, `get`, iterating within the list, searching, saving and loading never panic, whatever the bytes.
 
 Where the proofs stop:
 - Work is counted in the one function that decodes a record, and in the one that compares an entry with a prefix. Finding a lookup's restart point, and copying out the entry that's returned, aren't counted.
@@ -110,11 +200,15 @@ These are only tested:
 - That a build takes linear time, and that a read does no other work that grows with the list, such as a scan of the restart points. test/scaling.stet gives a `StringList` a limit on CPU time for each, which would only catch a gross slowdown.
 - A `SymbolList` of a type of your own. To have it proved, put a claim on a function of yours that uses the list, as proved.stet does.
 - The width of each of the nine symbol types.
-- The wording of the two failures.
+- Which reason a refusal to load gives, and that each kind has a name of its own.
+- That the saved bytes are laid out as this page says, and their size. The tests have a second writer that follows this page.
+- The time and memory of saving and loading. test/scaling.stet loads entries that are over 10^12 bytes in full, and test/memory.stet holds loads of a few MB to three times their stored size. The peaks above were measured by hand.
+- The wording of the failures.
 
 The tests also compare short lists with a model that tries every placement, and lists of a million entries with plain ones.
 
 These are checked at run time, and the call panics if one fails:
 - Each symbol that's stored or searched for: its type's width is from 1 to 8, its code fits that width, and `from_code` gives it back.
+- Each symbol that's saved: its type's `has_code` accepts its code, since the bytes wouldn't load otherwise.
 - An iterator's range is within the list.
 - The work limit is a `Size`, from 0 to 2^56. For no limit, pass `1 << 56`.
