@@ -70,11 +70,22 @@ fn is_loaded_as_saved<T: SavedSymbol>(entries: [List<T>], work_limit: Size) -> P
   proof_only(identical(loaded, list))
 }
 
+// Loads any bytes at all, searches the list, and saves it again.
+fn saves_as_given<T: SavedSymbol>(bytes: [u8], prefix: [T]) -> Bool {
+  claim if succeeds { result }
+  claim never panics
+
+  list = SymbolList<T>.load(bytes)
+  if list.is_sorted { _ = list.prefix_range(prefix) }
+  list.save() == bytes
+}
+
 // The arguments don't matter, since each function is proved for all of them.
 fn for_type<T: SavedSymbol + Ordered>() {
   _ = comes_back<T>([[]], 2, 0)
   build_and_search<T>([], 0, [])
   _ = is_loaded_as_saved<T>([], 0)
+  _ = saves_as_given<T>([], [])
 }
 
 pub fn for_each_type() fails LimitTooLow | LoadError | NotSorted {
