@@ -35,8 +35,8 @@ The spec leaves these open. Each has the answer that the package gives today.
 - A symbol is a value that can be numbered, such as an integer, a Char or a case of the user's own
   type. It can't hold a float or have its own test for `==`, since nothing could then check that it
   comes back exactly.
-- When several placements are equally small, a build may choose any of them, but always chooses the
-  same one. Any of them loads, and is kept.
+- When several placements are equally small, a build always chooses the same one, which README.md
+  gives. Any of them loads, and is kept.
 - An empty list is sorted, takes 0 bytes, and can be built with any limit.
 - `LimitTooLow` names the first of the longest entries, and not the first that's over the limit.
 - An entry that happens to share nothing isn't a restart point unless it's chosen as one, since the

@@ -2,6 +2,7 @@ import prefixlist { ByteList }
 import ../core/model { Pieces }
 
 type FewEntries = List<Pieces> where it.size <= 7
+type FewLengths = List<u8> where it.size <= 7
 
 fn slices(entries: [List<u8>]) -> List<[u8]> { entries.map(entry => entry[..]) }
 
@@ -51,6 +52,22 @@ test "a placement loads exactly if it's within the limit and none is smaller" (
       expect ByteList.load(bytes) fails :invalid
     }
   }
+}
+
+test "of the placements that load, a build chooses the one that restarts latest" (
+  lengths: FewLengths,
+  slack: u8,
+) {
+  // Entries this short and alike often tie.
+  owned = lengths.map(length => List.filled(length % 3, u8('a')))
+  entries = slices(owned)
+  limit = 4 + slack % 8
+  indexes = List<Size>.filled_by(entries.size, i => i)
+  loadable = List
+    .filled_by(1 << entries.size, bits => indexes.filter(i => (bits >> i) % 2 == 1))
+    .filter(points => loaded(model.saved("bytes", entries, limit, points)) is not none)
+
+  expect ByteList.new(entries, limit).restart_points() == loadable.last()
 }
 
 test "changed bytes with a right checksum only load if they're some list's" (
