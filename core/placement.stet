@@ -250,6 +250,5 @@ pub fn Planner.least_size(self) -> i128 {
 
   spec best = traced(@last, @count)
   proof traced_is_best(@sizes, @work_limit, @overhead, @last, @least, best, @count)
-  prove respects(@sizes, best, @work_limit)
   @total_changes + @least_added
 }

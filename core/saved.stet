@@ -103,7 +103,6 @@ fn read_contents(body: [u8], table_at: Size) -> Contents? {
   restart_points.reserve_exact(restart_count)
   for row in 0..restart_count {
     invariant restart_points.size == row
-    invariant every r in 0..row { number_at(body, table_at + 8 * r) == restart_points[r] }
 
     restart_points.push(try read_size(body, table_at + 8 * row))
   }

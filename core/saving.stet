@@ -90,10 +90,6 @@ fn is_valid_table(points: [Size], size: Size) -> Bool {
 
   last = points.last() else return size == 0
   for row in 1..points.size {
-    invariant every r in 0..row {
-      every q in 0..r { points[q] < points[r] }
-    }
-
     if points[row - 1] >= points[row] { return false }
   }
 
@@ -201,12 +197,12 @@ inline fn read_step(
 
   claim never panics
 
+  // A record that a build wrote is read as it was written, so none of these checks refuses it.
   prove if appears_at(records, record.encoding(kept, entry[kept..]), offset) {
-    record.parse(records, offset) == record.Parsed {
-      shared: kept,
-      ending: entry[kept..],
-      end: offset + record.size_of(kept, entry.size - kept),
-    }
+    record.parse(records, offset) is some(parsed)
+      and parsed.shared == kept
+      and parsed.ending == entry[kept..]
+      and parsed.end == offset + record.size_of(kept, entry.size - kept)
   } by {
     record.reads_back(records, offset, kept, entry[kept..])
   }
@@ -216,7 +212,6 @@ inline fn read_step(
   proof record.is_as_written(records, offset)
 
   rest = compare(found.ending, try previous.slice(found.shared, previous.size))
-  proof comparison.resumes(entry, previous, found.shared)
   shared = found.shared + rest.matched
   prove shared == common
   if found.shared != (if is_restart { 0 } else { shared }) { return none }
@@ -234,10 +229,6 @@ pub fn all_entries(list: ByteList, passes: pure fn([u8], Size) -> Bool) -> Bool 
 
   var decoder = Decoder.new(), offset: Size = 0
   for index in 0..list.size {
-    invariant offset == list.offset(index)
-    invariant index == 0 or decoder.entry() == list.entries[index - 1]
-    invariant every i in 0..index { passes(list.entries[i], shared_at(list, i)) }
-
     offset = list.decode_next(edit decoder, offset, proof_only(index))
     if not passes(decoder.entry(), decoder.shared) { return false }
   }

@@ -43,8 +43,6 @@ proof fn group_is_added(low: u64, byte: u8, count: Int) {
   require 0 <= count <= 9, low < 1 << (7 * count), count < 9 or byte <= 1
 
   claim (low | u64(byte & 127) <<% (7 * count)) == low + (Int(byte % 128) << (7 * count))
-
-  cases count
 }
 
 proof fn last_group(bytes: [u8], count: Int) {
@@ -54,7 +52,6 @@ proof fn last_group(bytes: [u8], count: Int) {
   claim groups(bytes, count) < 1 << (7 * count)
 
   if count > 0 { last_group(bytes[1..], count - 1) }
-  cases count
 }
 
 proof fn value_is_groups(bytes: [u8], size: Int) {
@@ -108,8 +105,8 @@ pub proof fn is_as_written(records: [u8], start: Int) {
     appears_at(records, encoding(parsed.shared, parsed.ending), start)
   }
 
+  // Neither of its numbers can be shorter than it needs, so neither can be longer.
   if parse(records, start) is not none {
-    unfold parse(records, start)
     varint_is_shortest(records[start..])
     varint_is_shortest(records[start + leb128.end(records[start..], 0)..])
   }

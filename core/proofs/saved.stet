@@ -30,8 +30,6 @@ proof fn same_number(bytes: [u8], at: Int, size: Int) {
   require 0 <= at, 0 <= size, at + size <= bytes.size
 
   claim bytes[at..at + size] == big_endian_bytes(big_endian(bytes[at..at + size]), size)
-
-  big_endian_order(bytes[at..at + size], big_endian_bytes(big_endian(bytes[at..at + size]), size))
 }
 
 // There's only one way to save any contents.

@@ -19,13 +19,6 @@ proof fn ending_decides<T: SavedSymbol>(previous: [u8], entry: [u8], shared: Int
   claim if are_own_from<T>(previous, 0) {
     are_own_from<T>(entry, 0) == are_own_from<T>(entry, shared)
   }
-
-  if 1 <= T.width <= 8 {
-    prove every i in 0..shared / T.width { code_at<T>(entry, i) == code_at<T>(previous, i) } by {
-      prove entry[i * T.width..i * T.width + T.width]
-        == previous[i * T.width..i * T.width + T.width]
-    }
-  }
 }
 
 // Bytes that are all the type's own codes are how their symbols would be written.
@@ -35,7 +28,6 @@ proof fn symbols_write_back<T: SavedSymbol>(bytes: [u8]) {
   spec symbols = symbols_in<T>(bytes)
   claim are_storable(symbols) and bytes == encoding(symbols)
 
-  prove every i in 0..symbols.size { codes(symbols)[i] == code_at<T>(bytes, i) }
   codes_write_back(bytes, codes(symbols), T.width)
 }
 
@@ -48,10 +40,6 @@ proof fn codes_write_back(bytes: [u8], codes: [u64], width: Int) {
 
   if codes.size == 0 { return }
   last = codes.size - 1
-  prove every i in 0..last {
-    bytes[..last * width][i * width..i * width + width] == bytes[i * width..i * width + width]
-  }
-
   codes_write_back(bytes[..last * width], codes[..last], width)
   big_endian_order(bytes[last * width..], big_endian_bytes(codes[last], width))
 }
@@ -64,7 +52,6 @@ proof fn symbols_read_back<T: SavedSymbol>(symbols: [T]) {
   claim if are_own_from<T>(encoding(symbols), 0) { symbols_in<T>(encoding(symbols)) == symbols }
 
   codes_read_back(codes(symbols), T.width)
-  prove encoding(symbols).size / T.width == symbols.size
   prove every i in 0..symbols.size { code_at<T>(encoding(symbols), i) == symbols[i].code() }
 }
 

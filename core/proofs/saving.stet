@@ -114,6 +114,4 @@ proof fn smallest_is_least(
   } by {
     same_costs(entries, sizes, other, entries.size)
   }
-
-  unfold is_smallest(entries, is_restart, limit)
 }
