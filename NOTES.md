@@ -1,13 +1,7 @@
 # Notes
 
 ## Open questions
-The spec leaves these open. Each has the answer that the package gives today.
-
-- **What if a list holds a symbol whose code its own type disowns?** Its saved bytes would never
-  load, so saving panics, as building does for a type's other mistakes. The alternative is to write
-  them, and let the loading program find out.
-- **Is a kind that nothing saves "another kind", or invalid?** Another kind, if the checksum is
-  right. Loading only asks whether the kind is the one that was wanted.
+None.
 
 ## Rules that must always hold
 1. Every entry comes back exactly as I gave it, at the same index, even if it's empty or repeated.
@@ -22,6 +16,9 @@ The spec leaves these open. Each has the answer that the package gives today.
    a panic.
 10. Bytes load only as the kind that was saved, and my symbol type is never asked to turn a code
     that isn't its own into a symbol.
+11. A part has exactly the entries of its range, in their order, and keeps every rule of a built
+    list.
+12. Taking a part leaves the list that it came from as it was.
 
 ## Other rules
 - A unit of decoding work is one stored byte that a lookup goes through, from the restart point to
@@ -50,3 +47,13 @@ The spec leaves these open. Each has the answer that the package gives today.
   types, even if it takes the same name.
 - The time and memory of saving and loading grow with the saved bytes, and never with the entries'
   full size or a count that the bytes claim.
+- Saving panics if the list holds a symbol whose code its own type disowns, since those bytes would
+  never load.
+- If the checksum is right, a kind that nothing saves is another kind, and not invalid.
+- A part is the list that a build would make of its entries, with the same limit. So it can be
+  searched if its own entries are sorted, even when the whole list's aren't. And it has a build's
+  placement, even when it's all of a loaded list that kept another, equally small one.
+- A range inside the list always gives a part. Any other range panics, even an empty one.
+- A part keeps none of the first list's memory alive. The time and memory of taking it grow with the
+  stored bytes that its range covers, plus one lookup, and never with the entries' full size or the
+  rest of the list.
