@@ -66,43 +66,6 @@ pub fn choose_restarts(sizes: [RecordSizes], work_limit: Int, overhead: Size) ->
 
   claim terminates
 
-  (last_restarts, least) = best_last_restarts(sizes, work_limit, overhead)
-  var is_restart = List.filled(sizes.size, false), end = sizes.size
-  while end > 0 {
-    decreases end
-    invariant every i in 0..end { not is_restart[i] }
-    invariant end == sizes.size or is_restart[end]
-    invariant is_traced(is_restart, last_restarts, end)
-
-    end = last_restarts[end - 1]
-    is_restart[end] = true
-  }
-
-  proof traced_is_best(sizes, work_limit, overhead, last_restarts, least, is_restart, sizes.size)
-  prove every other: List<Bool> {
-    if respects(sizes, other, work_limit) {
-      total_size(sizes, other, overhead, sizes.size)
-        >= changes(sizes, sizes.size) + least[sizes.size]
-    }
-  } by {
-    none_is_better(sizes, work_limit, overhead, last_restarts, least, other, sizes.size)
-  }
-
-  is_restart
-}
-
-// For each entry, finds the last restart point of the smallest list that ends with that entry.
-// The proofs also get the least that restart points add to each such list.
-fn best_last_restarts(
-  sizes: [RecordSizes],
-  work_limit: Int,
-  overhead: Size,
-) -> (List<Size>, ProofOnly<List<i128>>) {
-  proved require is_consistent(sizes), every size in sizes { size.full <= work_limit }
-
-  claim is_solved(sizes, work_limit, overhead, result.0, result.1, sizes.size)
-  claim never panics
-
   var planner = Planner.new(work_limit, overhead, proof_only(sizes)), last_restarts = List<Size>()
   for index, size in sizes {
     invariant planner.is_at(sizes, work_limit, overhead, index) and planner.last == last_restarts
@@ -110,7 +73,7 @@ fn best_last_restarts(
     last_restarts.push(planner.add(size))
   }
 
-  (last_restarts, planner.least)
+  planner.best_restarts(last_restarts)
 }
 
 // Works out the smallest size of a list, one entry at a time. It only keeps the entries that could
@@ -127,7 +90,7 @@ pub type Planner {
   window: Deque<Candidate>,
   // The whole list, and what's been worked out for each entry so far. These take no memory.
   sizes: ProofOnly<List<RecordSizes>>,
-  last: ProofOnly<List<Size>>,
+  pub readonly last: ProofOnly<List<Size>>,
   least: ProofOnly<List<i128>>,
 }
   claim is_consistent(@sizes) and is_solved(@sizes, @work_limit, @overhead, @last, @least, @count)
@@ -251,4 +214,35 @@ pub fn Planner.least_size(self) -> i128 {
   spec best = traced(@last, @count)
   proof traced_is_best(@sizes, @work_limit, @overhead, @last, @least, best, @count)
   @total_changes + @least_added
+}
+
+// Whether each entry is a restart point of that list. It takes all the answers that `add` gave.
+pub fn Planner.best_restarts(self, last_restarts: [Size]) -> List<Bool> {
+  proved require @count == @sizes.size and last_restarts == @last
+
+  claim respects(@sizes, result, @work_limit)
+  claim every other: List<Bool> {
+    if respects(@sizes, other, @work_limit) {
+      total_size(@sizes, result, @overhead, @count) <= total_size(@sizes, other, @overhead, @count)
+    }
+  } by {
+    none_is_better(@sizes, @work_limit, @overhead, @last, @least, other, @count)
+  }
+
+  claim never panics
+  claim terminates
+
+  var is_restart = List.filled(@count, false), end = @count
+  while end > 0 {
+    decreases end
+    invariant every i in 0..end { not is_restart[i] }
+    invariant end == @count or is_restart[end]
+    invariant is_traced(is_restart, last_restarts, end)
+
+    end = last_restarts[end - 1]
+    is_restart[end] = true
+  }
+
+  proof traced_is_best(@sizes, @work_limit, @overhead, @last, @least, is_restart, @count)
+  is_restart
 }

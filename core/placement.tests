@@ -56,6 +56,7 @@ test "no placement is smaller" (shapes: Shapes, slack: Small, overhead: Small) {
   expect smallest is not none and size_within_limit(sizes, chosen, limit, overhead) == smallest
 
   var planner = Planner.new(limit, overhead, proof_only(sizes))
-  for size in sizes { _ = planner.add(size) }
-  expect Int(planner.least_size()) == smallest
+  var last_restarts = List<Size>()
+  for size in sizes { last_restarts.push(planner.add(size)) }
+  expect Int(planner.least_size()) == smallest and planner.best_restarts(last_restarts) == chosen
 }
