@@ -113,6 +113,17 @@ pub fn StringList.prefix_range(self, prefix: Str) -> IndexRange fails NotSorted 
   @bytes.prefix_range(prefix)
 }
 
+// A new list of the entries from `start` up to, but not including, `end`, with the same work limit.
+pub fn StringList.part(self, start: Int, end: Int) -> StringList {
+  require 0 <= start <= end <= @size
+
+  claim result.entries() == @entries()[start..end] and result.work_limit == @work_limit
+  claim never panics
+
+  bytes = @bytes.part(start, end)
+  StringList { size: bytes.size, is_sorted: bytes.is_sorted, work_limit: @work_limit, bytes }
+}
+
 // The bytes of memory that the list holds.
 pub fn StringList.stored_size(self) -> Int {
   claim result == total_size(@entries(), @bytes.is_restart, @size)
@@ -288,6 +299,24 @@ pub fn SymbolList.prefix_range(self, prefix: [T]) -> IndexRange fails NotSorted 
   encoded = symbol.encode(prefix)
   proof symbol.same_matches<T>(@bytes.entries, @entries, prefix)
   @bytes.prefix_range(encoded)
+}
+
+// A new list of the entries from `start` up to, but not including, `end`, with the same work limit.
+pub fn SymbolList.part(self, start: Int, end: Int) -> SymbolList<T> {
+  require 0 <= start <= end <= @size
+
+  claim result.entries == @entries[start..end] and result.work_limit == @work_limit
+  claim never panics
+
+  bytes = @bytes.part(start, end)
+  proof symbol.same_order<T>(bytes.entries, @entries[start..end])
+  SymbolList {
+    size: bytes.size,
+    is_sorted: bytes.is_sorted,
+    work_limit: @work_limit,
+    bytes,
+    entries: proof_only(@entries[start..end]),
+  }
 }
 
 // The bytes of memory that the list holds.
