@@ -26,6 +26,15 @@ fn measure_saving(list: StringList) {
   )
 }
 
+fn measure_part(list: StringList) {
+  start = Clock.monotonic()
+  half = list.part(list.size / 4, list.size * 3 / 4)
+  elapsed = Clock.monotonic() - start
+  Console.print(
+    "  the middle half is {half.stored_size().with_commas()} bytes in {elapsed.ms()} ms"
+  )
+}
+
 fn measure(name: Str, entries: [Text], work_limit: Size) {
   start = Clock.monotonic()
   list = StringList.new(entries, work_limit)
@@ -36,6 +45,7 @@ fn measure(name: Str, entries: [Text], work_limit: Size) {
   )
 
   measure_saving(list)
+  measure_part(list)
 
   var rng = random.new(3)
   indexes = List.filled_by(lookups, _ => rng.below(entries.size))

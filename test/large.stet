@@ -14,6 +14,11 @@ fn check_list(name: Str, entries: [Text], work_limit: Size) {
   loaded = StringList.load(bytes)
   verify(bytes.size <= built.stored_size() + 64 and loaded.save() == bytes, "{name}: save")
   check_answers("{name}, loaded", loaded, entries, work_limit)
+
+  (start, end) = (entries.size / 4 + 1, entries.size * 3 / 4)
+  taken = loaded.part(start, end)
+  verify(taken.save() == StringList.new(entries[start..end], work_limit).save(), "{name}: part")
+  check_answers("{name}, part", taken, entries[start..end], work_limit)
 }
 
 // Checks every entry by iterating, and about 2,000 of them by lookups and searches.

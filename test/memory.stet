@@ -1,5 +1,5 @@
 // Checks `stored_size` against the memory that the runtime says a list holds, and that
-// loading needs little more.
+// loading and taking a part need little more.
 import prefixlist { LimitTooLow, LoadError, StringList, SymbolList }
 import runtime
 import tasks
@@ -63,6 +63,27 @@ fn check_loading(name: Str, entries: [Text], work_limit: Size) {
   }
 }
 
+fn check_part(name: Str, entries: [Text], work_limit: Size) {
+  (start, end) = (entries.size / 4, entries.size * 3 / 4)
+  check("{name}, part", () => {
+    // The whole list is gone by the time that the part is measured.
+    before = memory_left()
+    taken = StringList.new(entries, work_limit).part(start, end)
+    held = before - memory_left()
+    if taken.iter().list() != entries[start..end] { panic("the entries differ") }
+    Sizes { held, stored: taken.stored_size() }
+  })
+
+  // The plan takes 9 bytes an entry, and all but one of those are freed before the part is written.
+  list = StringList.new(entries, work_limit)
+  size = end - start
+  needed = max(9 * size, list.part(start, end).stored_size() + size)
+  limits = tasks.Limits { memory: needed + 4 * allowance }
+  if tasks.isolated(limits: limits, () => list.part(start, end).size) != size {
+    panic("the sizes differ")
+  }
+}
+
 fn main() {
   check_strings("paths", samples.paths(100_000), 256)
   check_strings("one restart", samples.words(300_000), 1 << 56)
@@ -71,4 +92,7 @@ fn main() {
   check_loading("paths", samples.paths(100_000), 256)
   check_loading("words", samples.words(500_000), 1024)
   check_loading("a restart for each entry", List.filled(150_000, "same"), 6)
+  check_part("paths", samples.paths(200_000), 256)
+  check_part("words", samples.words(600_000), 1024)
+  check_part("a restart for each entry", List.filled(300_000, "same"), 6)
 }

@@ -38,6 +38,11 @@ fn check_long_list() {
     count,
     () => indexes.count(index => list.iter(index).first() == entries[index]),
   )
+  check(
+    "parts",
+    count,
+    () => indexes.count(index => list.part(index, index + 1).get(0) == entries[index]),
+  )
   check("searches", count, () => {
     var total = 0
     for entry in entries {
@@ -75,6 +80,18 @@ fn check_loading_repeats() {
   }
 }
 
+// This part is 1 GB in full.
+fn check_part_of_repeats() {
+  entry = "a".repeat(100_000)
+  list = StringList.new(List.filled(20_000, entry[..]), 1_000_000)
+  limits = tasks.Limits { cpu: :total(50ms), memory: 2_000_000 }
+  taken = tasks.isolated(limits: limits, () => list.part(5_000, 15_000))
+  if taken.size != 10_000 or taken.stored_size() != 140_016 { panic("the size is wrong") }
+  if taken.get(9_999) != entry or taken.lookup_work(9_999) != 140_000 {
+    panic("the last entry is wrong")
+  }
+}
+
 // The saved form of entries that each add `ending` to the one before. They're over 10^12 bytes in
 // full, so they couldn't be given to a build.
 fn growing_entries(kind: Str, ending: [u8], size: Size) -> List<u8> {
@@ -100,9 +117,19 @@ fn check_loading_growing_entries() {
   check("symbols that keep growing", chars.size, () => SymbolList<Char>.load(chars).save().size)
 }
 
+fn check_parts_of_growing_entries() {
+  size = 2_000_000
+  text = StringList.load(growing_entries("text", "é", size))
+  check("a part of text that keeps growing", size - 9, () => text.part(9, size).size)
+  chars = SymbolList<Char>.load(growing_entries("Char", [0, 0, 'a'], size))
+  check("a part of symbols that keep growing", size - 9, () => chars.part(9, size).size)
+}
+
 fn main() {
   check_long_list()
   check_long_entries()
   check_loading_repeats()
   check_loading_growing_entries()
+  check_part_of_repeats()
+  check_parts_of_growing_entries()
 }
