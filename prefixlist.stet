@@ -118,6 +118,8 @@ pub fn StringList.part(self, start: Int, end: Int) -> StringList {
   require 0 <= start <= end <= @size
 
   claim result.entries() == @entries()[start..end] and result.work_limit == @work_limit
+  claim result.stored_size() <= @bytes.reach(start, end) + 16
+  claim decoded_bytes() <= 2 * @bytes.reach(start, end)
   claim never panics
 
   bytes = @bytes.part(start, end)
@@ -306,6 +308,8 @@ pub fn SymbolList.part(self, start: Int, end: Int) -> SymbolList<T> {
   require 0 <= start <= end <= @size
 
   claim result.entries == @entries[start..end] and result.work_limit == @work_limit
+  claim result.stored_size() <= @bytes.reach(start, end) + 16
+  claim decoded_bytes() <= 2 * @bytes.reach(start, end)
   claim never panics
 
   bytes = @bytes.part(start, end)

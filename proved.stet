@@ -80,12 +80,32 @@ fn saves_as_given<T: SavedSymbol>(bytes: [u8], prefix: [T]) -> Bool {
   list.save() == bytes
 }
 
+// Builds a list, takes a part of it, and saves and loads that.
+fn part_is_shipped<T: SavedSymbol>(
+  entries: [List<T>],
+  work_limit: Size,
+  start: Size,
+  end: Size,
+) -> SymbolList<T> {
+  require start <= end <= entries.size
+
+  claim if succeeds {
+    result.entries == entries[start..end] and result.work_limit == work_limit
+  }
+
+  claim never fails LoadError(_)
+  claim never panics
+
+  SymbolList<T>.load(SymbolList<T>.new(entries, work_limit).part(start, end).save())
+}
+
 // The arguments don't matter, since each function is proved for all of them.
 fn for_type<T: SavedSymbol + Ordered>() {
   _ = comes_back<T>([[]], 2, 0)
   build_and_search<T>([], 0, [])
   _ = is_loaded_as_saved<T>([], 0)
   _ = saves_as_given<T>([], [])
+  _ = part_is_shipped<T>([], 0, 0, 0)
 }
 
 pub fn for_each_type() fails LimitTooLow | LoadError | NotSorted {

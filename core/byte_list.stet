@@ -5,7 +5,7 @@ import ./placement { Planner, RecordSizes }
 import ./record { Decoder, decoded_bytes }
 import ./saved { Contents, LoadError }
 
-part saving, taking, proofs/byte_list, proofs/saving
+part saving, taking, proofs/byte_list, proofs/saving, proofs/taking
 
 // The memory that a Restart takes.
 const restart_size = 16

@@ -11,10 +11,16 @@ pub fn ByteList.part(self, start: Int, end: Int) -> ByteList {
   require 0 <= start <= end <= @size
 
   claim result.entries == @entries[start..end] and result.work_limit == @work_limit
+
+  // Its size and the work don't depend on the entries' full size, or on the rest of the list.
+  claim result.stored_size() <= @reach(start, end) + restart_size
+  claim decoded_bytes() <= 2 * @reach(start, end) and compared_bytes() <= 2 * @reach(start, end)
+  claim never uses record.read except [Decoder.advance, Entries.next_change]
   claim never panics
 
-  plan = plan_part(@iter_range(start, end))
-  (records, restarts) = write_part(@iter_range(start, end), plan)
+  plan = @plan_part(start, end)
+  proof best_is_no_larger(self, start, end, plan.is_restart)
+  (records, restarts) = @write_part(start, end, plan)
   ByteList {
     size: end - start,
     is_sorted: plan.is_sorted,
@@ -27,16 +33,38 @@ pub fn ByteList.part(self, start: Int, end: Int) -> ByteList {
 }
 
 // The smallest list of some entries.
-data Plan { is_restart: List<Bool>, stored_size: Int, is_sorted: Bool }
+data Plan { is_restart: List<Bool>, stored_size: Size, is_sorted: Bool }
 
-fn plan_part(take run: Entries) -> Plan {
-  spec entries = run.remaining()
+fn ByteList.plan_part(self, start: Size, end: Size) -> Plan {
+  proved require start <= end <= @size
+
+  spec entries = @entries[start..end]
+  claim respects(entries, result.is_restart, @work_limit)
+  claim is_smallest(entries, result.is_restart, @work_limit)
+  claim result.stored_size == total_size(entries, result.is_restart, entries.size)
+  claim result.is_sorted == is_in_order(entries)
+  claim decoded_bytes() <= @reach(start, end)
+  claim compared_bytes() <= decoded_bytes()
+  claim never panics
+
   spec sizes = sizes_of(entries)
-  size = run.end - run.index
-  var planner = Planner.new(run.list.work_limit, restart_size, proof_only(sizes))
+  proof sizes_are_consistent(entries, sizes)
+  size = end - start
+  var planner = Planner.new(@work_limit, restart_size, proof_only(sizes))
   var last_restarts = List<Size>(), is_sorted = true
   last_restarts.reserve_exact(size)
+
+  var run = @iter_range(start, end)
   for index in 0..size {
+    invariant identical(run.list, self) and run.index == start + index and run.end == end
+    invariant decoded_bytes() + @covered(run.index, end) <= @reach(start, end)
+    invariant compared_bytes() <= decoded_bytes()
+    invariant index == 0 or run.decoder.entry() == entries[index - 1]
+    invariant is_sorted == is_in_order(entries[..index])
+    invariant planner.is_at(sizes, @work_limit, restart_size, index)
+    invariant planner.last == last_restarts
+
+    proof fits_in_full(self, run.index)
     change = run.next_change()
 
     // Whatever came before the first entry isn't in the part.
@@ -45,21 +73,44 @@ fn plan_part(take run: Entries) -> Plan {
     last_restarts.push(planner.add(record_sizes(shared, run.decoder.entry().size)))
   }
 
-  Plan {
-    is_restart: planner.best_restarts(last_restarts),
-    stored_size: Int(planner.least_size()),
-    is_sorted,
-  }
+  is_restart = planner.best_restarts(last_restarts)
+  least_size = planner.least_size()
+  proof same_costs(entries, sizes, is_restart, size)
+  proof smallest_is_least(entries, sizes, is_restart, @work_limit, least_size)
+  proof best_is_no_larger(self, start, end, is_restart)
+  Plan { is_restart, stored_size: Int(least_size), is_sorted }
 }
 
-fn write_part(take run: Entries, plan: Plan) -> (List<u8>, List<Restart>) {
+fn ByteList.write_part(self, start: Size, end: Size, plan: Plan) -> (List<u8>, List<Restart>) {
+  proved require start <= end <= @size
+    and respects(@entries[start..end], plan.is_restart, @work_limit)
+
+  spec entries = @entries[start..end]
+  claim result.0 == encoded(entries, plan.is_restart, entries.size)
+  claim are_restarts(entries, plan.is_restart, result.1, entries.size)
+  claim result.0.size + restart_size * result.1.size
+    == total_size(entries, plan.is_restart, entries.size)
+  claim decoded_bytes() <= @reach(start, end)
+  claim compared_bytes() <= decoded_bytes()
+  claim never panics
+
   // A list that grew and was then shrunk would be held twice.
   var records = List<u8>(), restarts = List<Restart>()
   restart_count = plan.is_restart.count(is_restart => is_restart)
   restarts.reserve_exact(restart_count)
   records.reserve_exact(plan.stored_size - restart_size * restart_count)
 
+  var run = @iter_range(start, end)
   for index, is_restart in plan.is_restart {
+    invariant identical(run.list, self) and run.index == start + index and run.end == end
+    invariant decoded_bytes() + @covered(run.index, end) <= @reach(start, end)
+    invariant compared_bytes() <= decoded_bytes()
+    invariant index == 0 or run.decoder.entry() == entries[index - 1]
+    invariant records == encoded(entries, plan.is_restart, index)
+    invariant are_restarts(entries, plan.is_restart, restarts, index)
+    invariant records.size + restart_size * restarts.size
+      == total_size(entries, plan.is_restart, index)
+
     change = run.next_change()
     if is_restart { restarts.push(Restart { index, offset: records.size }) }
     shared = if is_restart { 0 } else { change.shared }
@@ -78,8 +129,35 @@ data Change { shared: Size, is_in_order: Bool }
 inline fn Entries.next_change(edit self) -> Change {
   proved require @index < @end
 
+  spec entry = (old self).remaining()[0]
+  spec previous = (old @decoder).entry()
+  claim identical(@list, old @list) and @index == old @index + 1 and @end == old @end
+  claim @decoder.entry() == entry
+  claim result.shared == common_size(entry, previous)
+  claim result.is_in_order == not entry.less(previous)
+  claim decoded_bytes() == (old self).next_work() and compared_bytes() <= decoded_bytes()
+  claim never panics
+
+  proof is_readable(@list, @index)
   found = record.read(@list.records, @offset) else panic("every entry has a record")
+  proof comparison.resumes(entry, previous, found.shared)
   rest = compare(found.ending, @decoder.entry()[found.shared..])
   _ = @advance()
   Change { shared: found.shared + rest.matched, is_in_order: rest.position is not :before }
+}
+
+// The claims above are written in terms of these definitions.
+
+// What a range's records and restart points take.
+spec fn ByteList.covered(self, start: Int, end: Int) -> Int {
+  require 0 <= start <= end <= @size
+
+  total_size(@entries, @is_restart, end) - total_size(@entries, @is_restart, start)
+}
+
+// The stored bytes that a range covers, and the work of looking up its first entry.
+pub spec fn ByteList.reach(self, start: Int, end: Int) -> Int {
+  require 0 <= start <= end <= @size
+
+  if start == end { 0 } else { @covered(start, end) + @work(start) }
 }
