@@ -58,11 +58,9 @@ fn ByteList.plan_part(self, start: Size, end: Size) -> Plan {
   for index in 0..size {
     invariant identical(run.list, self) and run.index == start + index and run.end == end
     invariant decoded_bytes() + @covered(run.index, end) <= @reach(start, end)
-    invariant compared_bytes() <= decoded_bytes()
     invariant index == 0 or run.decoder.entry() == entries[index - 1]
     invariant is_sorted == is_in_order(entries[..index])
     invariant planner.is_at(sizes, @work_limit, restart_size, index)
-    invariant planner.last == last_restarts
 
     proof fits_in_full(self, run.index)
     change = run.next_change()

@@ -7,6 +7,8 @@ proof fn fits_in_full(list: ByteList, i: Int) {
   claim record_size(list.entries, i, true) <= list.work(i) <= list.work_limit
 
   sizes_are_consistent(list.entries, sizes_of(list.entries))
+
+  // Its lookup is within the limit, and goes through at least as much as the entry takes in full.
   full_is_least_work(list.entries, sizes_of(list.entries), list.is_restart, i)
 }
 
@@ -68,7 +70,5 @@ proof fn work_is_stored(list: ByteList, i: Int) {
 
   claim list.work(i) <= total_size(list.entries, list.is_restart, i + 1) <= list.stored_size()
 
-  total_grows(list.entries, list.is_restart, i + 1, list.size)
-  total_grows(list.entries, list.is_restart, 0, i)
   if i > 0 { work_is_stored(list, i - 1) }
 }
