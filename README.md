@@ -27,6 +27,7 @@ demo/main.stet is a longer example.
 | `get(index)` | The entry, or none if the index is out of range. |
 | `iter(start = 0)`, `iter_range(start, end)` | The entries from `start` on, or up to but not including `end`. Like a slice, it panics unless `0 <= start <= end <= size`. |
 | `prefix_range(prefix)` | The `IndexRange { start, end }` of the entries that begin with the prefix. If there are none, it's empty, and is where the prefix would go. Fails with `NotSorted` if the entries weren't sorted. |
+| `part(start, end)` | A new list of the entries from `start` up to but not including `end`, numbered from 0. It panics on the same ranges as `iter_range`. |
 | `stored_size()`, `restart_points()`, `lookup_work(index)` | What the list takes in bytes, where it restarts, and what one lookup costs. |
 | `save()` | The list as bytes. They're at most 64 more than `stored_size()`, plus the name of your own symbol type. |
 | `load(bytes)` | The list that was saved, as in `StringList.load(bytes)`. Fails with a `LoadError`. |
@@ -134,6 +135,36 @@ fn main() {
 }
 ```
 
+## Taking a part
+`part` makes a range into a list of its own, of the same kind and with the same work limit. This saves just the paths under one folder. If your package.stet limits the files that you may use, `stet needs --fix` adds this one.
+
+```stet
+import io
+import local/prefixlist { StringList }
+
+fn main() {
+  paths = StringList.new(["/docs/a.txt", "/photos/b.jpg", "/photos/c.jpg", "/src/d.c"], 256)
+  found = paths.prefix_range("/photos/")
+  io.save("photos.list", paths.part(found.start, found.end).save())
+
+  photos = StringList.load(io.read("photos.list"))
+  for path in photos.iter() { Console.print(path) }  // /photos/b.jpg, /photos/c.jpg
+}
+```
+
+A part is the list that `new` would make of those entries, so its restart points are placed afresh. It can be searched if its own entries are sorted, even when the whole list's aren't. It shares no memory with the first list, which is left as it was.
+
+It has only one entry in full at a time. So time and memory grow with the stored bytes that the range covers, plus one lookup. These are for the middle half of the five million entries from above, timed by bench/main.stet. The added memory is the most that the call holds at once, with the part itself.
+
+| Entries | Limit | The part | `part` | Added memory |
+|-|-:|-:|-:|-:|
+| Words | 256 | 10 MB | 0.15 s | 23 MB |
+| Words | 1024 | 10 MB | 0.16 s | 23 MB |
+| Paths | 256 | 61 MB | 0.25 s | 64 MB |
+| Paths | 1024 | 47 MB | 0.23 s | 50 MB |
+
+Planning a part takes 9 bytes for each entry, which is why short entries need more than the part's own size. It also keeps the entries within one limit's reach that could still be restart points, which only matters at a very high limit.
+
 ## The saved layout
 This is version 1. The numbers in the table are unsigned, with the highest byte first.
 
@@ -187,11 +218,13 @@ For a `ByteList`, a `StringList`, and a `SymbolList` of any of the nine types ab
 - **Refusal.** A build is refused only if no placement meets the limit, which is exactly when some entry's full record is over it. `LimitTooLow` names the first of the longest entries, and the lowest limit that works.
 - **Search.** It returns just the entries that begin with the prefix, and an empty range is where its prefix would go. It's refused, and `is_sorted` is false, exactly when the entries weren't in order.
 - **Saving and loading.** The bytes that a list saves always load, as a list that's the same in every way. Any bytes that load are just what the loaded list saves as, and everything above about entries, work, size and search holds of that list too.
-- **Panics.** Building, `get`, iterating within the list, searching, saving and loading never panic, whatever the bytes.
+- **Parts.** A part has exactly the entries of its range, in order, and the same limit. Everything above about entries, work, size, search and saving holds of it too. Call the stored bytes that the range covers, plus the work of looking up its first entry, its *reach*. The part is at most 16 bytes larger than that, and taking it decodes at most twice that. The compiler doesn't let the call change the first list.
+- **Panics.** Building, `get`, iterating or taking a part within the list, searching, saving and loading never panic, whatever the bytes.
 
 Where the proofs stop:
 - Work is counted in the one function that decodes a record, and in the one that compares an entry with a prefix. Finding a lookup's restart point, and copying out the entry that's returned, aren't counted.
 - The bounds on a search's comparing are proved of the `ByteList`, which the other two pass their searches to. It looks at no more restart points than two binary searches do. It compares at most twice the limit, plus the prefix's size and one byte for each restart point that those could look at.
+- Taking a part also reads each record's lengths ahead of decoding it, and compares its ending with the entry before. The reading isn't counted. The comparing is proved to be at most twice the reach, of the `ByteList` that the other two pass the call to.
 - Running out of memory breaks no claim.
 - A `must` line in your program doesn't use these proofs. `must not panic` refuses the calls that read a list, and `must only panic explicitly` asks you to check a search's range before you iterate over it. A `claim never panics` on your own function does use them.
 
@@ -203,6 +236,8 @@ These are only tested:
 - Which reason a refusal to load gives, and that each kind has a name of its own.
 - That the saved bytes are laid out as this page says, and their size. The tests have a second writer that follows this page.
 - The time and memory of saving and loading. test/scaling.stet loads entries that are over 10^12 bytes in full, and test/memory.stet holds loads of a few MB to three times their stored size. The peaks above were measured by hand.
+- That a part has the very placement that a build would choose, among those that are equally small.
+- The time and memory of taking a part, and that it keeps none of the first list's memory. test/scaling.stet takes parts that are over 10^12 bytes in full, and test/memory.stet holds parts of a few MB to the memory that's described above. The table's figures were measured by hand.
 - The wording of the failures.
 
 The tests also compare short lists with a model that tries every placement, and lists of a million entries with plain ones.
@@ -210,5 +245,5 @@ The tests also compare short lists with a model that tries every placement, and 
 These are checked at run time, and the call panics if one fails:
 - Each symbol that's stored or searched for: its type's width is from 1 to 8, its code fits that width, and `from_code` gives it back.
 - Each symbol that's saved: its type's `has_code` accepts its code, since the bytes wouldn't load otherwise.
-- An iterator's range is within the list.
+- The range of an iterator or a part is within the list.
 - The work limit is a `Size`, from 0 to 2^56. For no limit, pass `1 << 56`.
