@@ -213,20 +213,23 @@ For example, the text entries "a" and "a" at limit 256 are:
 ## What's proved
 For a `ByteList`, a `StringList`, and a `SymbolList` of any of the nine types above:
 - **Entries.** `get` returns exactly the entry that was given at that index, or none outside the list. An iterator gives exactly the entries of its range, in order.
-- **Work.** The bytes that `get` really decodes are within the limit, and are what `lookup_work` says. Starting an iteration and taking its first entry is within the limit too, and each entry after that decodes one record. A search decodes at most twice the limit, besides the restart points that it compares.
+- **Work.** The bytes that `get` really decodes are within the limit, and are what `lookup_work` says. Starting an iteration and taking its first entry is within the limit too, and each entry after that decodes one record.
 - **Size.** No other placement of restart points within the limit makes the list smaller. `stored_size` and `restart_points` describe the placement that was chosen.
 - **Refusal.** A build is refused only if no placement meets the limit, which is exactly when some entry's full record is over it. `LimitTooLow` names the first of the longest entries, and the lowest limit that works.
 - **Search.** It returns just the entries that begin with the prefix, and an empty range is where its prefix would go. It's refused, and `is_sorted` is false, exactly when the entries weren't in order.
+- **A search's cost.** It looks at no more restart points than two binary searches do, and otherwise decodes at most twice the limit. The bytes that it compares are at most twice the limit, plus one more than the prefix's size for each step that those searches could take.
 - **Saving and loading.** The bytes that a list saves always load, as a list that's the same in every way. Any bytes that load are just what the loaded list saves as, and everything above about entries, work, size and search holds of that list too.
-- **Parts.** A part has exactly the entries of its range, in order, and the same limit. Everything above about entries, work, size, search and saving holds of it too. Call the stored bytes that the range covers, plus the work of looking up its first entry, its *reach*. The part is at most 16 bytes larger than that, and taking it decodes at most twice that. The compiler doesn't let the call change the first list.
+- **Parts.** A part has exactly the entries of its range, in order, and the same limit. Everything above about entries, work, size, search and saving holds of it too. The compiler doesn't let the call change the first list.
+- **A part's cost.** Add the stored bytes that the range covers to the work of looking up its first entry. The part is at most 16 bytes larger than that sum. Taking it decodes at most twice the sum, and compares at most twice the sum.
 - **Panics.** Building, `get`, iterating or taking a part within the list, searching, saving and loading never panic, whatever the bytes.
 
 Where the proofs stop:
-- Work is counted in the one function that decodes a record, and in the one that compares an entry with a prefix. Finding a lookup's restart point, and copying out the entry that's returned, aren't counted.
-- The bounds on a search's comparing are proved of the `ByteList`, which the other two pass their searches to. It looks at no more restart points than two binary searches do. It compares at most twice the limit, plus the prefix's size and one byte for each restart point that those could look at.
-- Taking a part also reads each record's lengths ahead of decoding it, and compares its ending with the entry before. The reading isn't counted. The comparing is proved to be at most twice the reach, of the `ByteList` that the other two pass the call to.
-- Running out of memory breaks no claim.
+- They count only the bytes that are decoded or compared. They don't count finding a lookup's restart point, copying out the entry that's returned, or the extra look that `part` takes at each record's lengths.
+- The bounds on comparing, and on the restart points that a search looks at, are proved only for `ByteList`. The other two lists pass their searches and parts to one.
+- Any call can still run out of memory.
 - A `must` line in your program doesn't use these proofs. `must not panic` refuses the calls that read a list, and `must only panic explicitly` asks you to check a search's range before you iterate over it. A `claim never panics` on your own function does use them.
+- That claim may be refused, though, if your function takes a part and also builds, loads, searches or saves.
+- If you load symbols of your own type, your release has to prove some of the package's claims for that type. It can fail if `has_code` or `from_code` would panic on a number that's too big for the width, though they're never given one. So have `has_code` refuse those first, as in `code < 1 << 32` at width 4.
 
 These are only tested:
 - That `stored_size` is the memory that the list really holds. test/memory.stet compares it with the runtime's count, to within 32 KB on lists of a few MB.
@@ -235,7 +238,7 @@ These are only tested:
 - The width of each of the nine symbol types.
 - Which reason a refusal to load gives, and that each kind has a name of its own.
 - That the saved bytes are laid out as this page says, and their size. The tests have a second writer that follows this page.
-- The time and memory of saving and loading. test/scaling.stet loads entries that are over 10^12 bytes in full, and test/memory.stet holds loads of a few MB to three times their stored size. The peaks above were measured by hand.
+- The time and memory of saving and loading. test/scaling.stet loads entries that are over 10^12 bytes in full, and test/memory.stet holds ordinary loads of a few MB to three times their stored size. The peaks above were measured by hand. Bytes that were made to be costly can take about 20 times their size to load.
 - That a part has the very placement that a build would choose, among those that are equally small.
 - The time and memory of taking a part, and that it keeps none of the first list's memory. test/scaling.stet takes parts that are over 10^12 bytes in full, and test/memory.stet holds parts of a few MB to the memory that's described above. The table's figures were measured by hand.
 - The wording of the failures.
