@@ -1,0 +1,28 @@
+# For scripts that try the package as a user would, from a project of their own. That project gets
+# none of the package's saved proofs, and Stet chooses afresh what to prove for each program.
+package=$PWD
+project=$(mktemp -d) || exit 1
+trap 'rm -rf "$project"' EXIT
+cd "$project" || exit 1
+mkdir src
+cp "$package/package.stet" .
+stet add "$package" local/prefixlist > log 2>&1 || { cat log; exit 1; }
+status=0
+
+# Notes a failure, and shows what was last written to the log.
+report() {
+  echo "FAILED: $1"
+  cat log
+  status=1
+}
+
+# Takes a name for the case and what its release should print, and reads the program.
+expect_released() {
+  cat > src/main.stet
+  rm -rf out proofs
+  if ! stet release > log 2>&1; then
+    report "$1 wasn't released"
+  elif ! out/main > log 2>&1 || [ "$(cat log)" != "$2" ]; then
+    report "$1 should print $2"
+  fi
+}
