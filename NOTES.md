@@ -19,6 +19,8 @@ None.
 11. A part has exactly the entries of its range, in their order, and keeps every rule of a built
     list.
 12. Taking a part leaves the list that it came from as it was.
+13. A correct program with no claim of its own is never kept from release by the package's proofs,
+    outside a limit that README.md gives.
 
 ## Other rules
 - A unit of decoding work is one stored byte that a lookup goes through, from the restart point to

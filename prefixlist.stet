@@ -260,7 +260,7 @@ pub fn SymbolList.get(self, index: Int) -> List<T>? {
   claim never panics
 
   bytes = try @bytes.get(index)
-  symbol.decode<T>(bytes, proof_only(@entries[index]))
+  as_symbols<T>(bytes, proof_only(@entries[index]))
 }
 
 // Iterates from the entry at `start` to the last one.
@@ -414,8 +414,23 @@ pub SymbolEntries<T> is Iterator {
     claim never panics
 
     bytes = try @bytes.next()
-    entry = symbol.decode<T>(bytes, proof_only(@entries[0]))
+    entry = as_symbols<T>(bytes, proof_only(@entries[0]))
     @entries = proof_only(@entries[1..])
     entry
   }
+}
+
+// Gives back the symbols that the bytes were written from.
+fn as_symbols<T: Symbol>(bytes: [u8], symbols: ProofOnly<List<T>>) -> List<T> {
+  proved require symbol.are_storable(symbols) and bytes == symbol.encoding(symbols)
+
+  claim result == symbols
+  claim never panics
+
+  proof symbol.codes_read_back(symbol.codes(symbols), T.width)
+  List.filled_by(bytes.size / T.width, index => {
+    code = symbol.read_code(bytes.chunk(index, T.width))
+    prove code == symbols[index].code()
+    T.from_code(code)
+  })
 }

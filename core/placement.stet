@@ -53,7 +53,7 @@ data Candidate {
 
 // Returns whether each entry is a restart point. Each one takes `overhead` bytes besides its
 // record. It takes linear time, whatever the limit is.
-pub fn choose_restarts(sizes: [RecordSizes], work_limit: Int, overhead: Size) -> List<Bool> {
+internal fn choose_restarts(sizes: [RecordSizes], work_limit: Int, overhead: Size) -> List<Bool> {
   proved require is_consistent(sizes), every size in sizes { size.full <= work_limit }
 
   claim respects(sizes, result, work_limit)
@@ -110,7 +110,7 @@ pub spec fn Planner.is_at(
   @sizes == sizes and @work_limit == work_limit and @overhead == overhead and @count == count
 }
 
-pub fn Planner.new(
+internal fn Planner.new(
   work_limit: Int,
   overhead: Size,
   sizes: ProofOnly<List<RecordSizes>>,
@@ -133,7 +133,7 @@ pub fn Planner.new(
 }
 
 // Takes the next entry, and returns the last restart point of the smallest list that ends with it.
-pub inline fn Planner.add(edit self, size: RecordSizes) -> Size {
+internal inline fn Planner.add(edit self, size: RecordSizes) -> Size {
   proved require @count < @sizes.size <= 1 << 56
   proved require size == @sizes[@count] and size.full <= @work_limit
 
@@ -196,7 +196,7 @@ pub inline fn Planner.add(edit self, size: RecordSizes) -> Size {
 }
 
 // The size of the smallest list, once it has been given all of the entries.
-pub fn Planner.least_size(self) -> i128 {
+internal fn Planner.least_size(self) -> i128 {
   proved require @count == @sizes.size <= 1 << 48
 
   claim every other: List<Bool> {
@@ -217,7 +217,7 @@ pub fn Planner.least_size(self) -> i128 {
 }
 
 // Whether each entry is a restart point of that list. It takes all the answers that `add` gave.
-pub fn Planner.best_restarts(self, last_restarts: [Size]) -> List<Bool> {
+internal fn Planner.best_restarts(self, last_restarts: [Size]) -> List<Bool> {
   proved require @count == @sizes.size and last_restarts == @last
 
   claim respects(@sizes, result, @work_limit)

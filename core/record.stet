@@ -78,7 +78,7 @@ pub fn Decoder.entry(self) -> [u8] { @buffer[..@size] }
 
 // Decodes the record at `start`, which has to be in full or follow the one that was decoded last.
 // Returns its size, which is the work that this took.
-pub inline fn Decoder.advance(edit self, records: [u8], start: Size) -> Size {
+internal inline fn Decoder.advance(edit self, records: [u8], start: Size) -> Size {
   proved require parse(records, start) is some(parsed) and parsed.shared <= @size
 
   claim parse(records, start) is some(parsed)

@@ -103,23 +103,8 @@ pub fn encode<T: Symbol>(symbols: [T]) -> List<u8> {
   bytes
 }
 
-// Gives back the symbols that the bytes were written from.
-pub fn decode<T: Symbol>(bytes: [u8], symbols: ProofOnly<List<T>>) -> List<T> {
-  proved require are_storable(symbols) and bytes == encoding(symbols)
-
-  claim result == symbols
-  claim never panics
-
-  proof codes_read_back(codes(symbols), T.width)
-  List.filled_by(bytes.size / T.width, index => {
-    code = read_code(bytes.chunk(index, T.width))
-    prove code == symbols[index].code()
-    T.from_code(code)
-  })
-}
-
-inline fn read_code(bytes: [u8]) -> u64 {
-  proved require bytes.size <= 8
+pub inline fn read_code(bytes: [u8]) -> u64 {
+  require bytes.size <= 8
 
   claim result == big_endian(bytes)
 

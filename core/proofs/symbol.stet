@@ -10,7 +10,7 @@ proof fn low_bytes(code: u64, width: Int) {
   cases width
 }
 
-proof fn codes_read_back(codes: [u64], width: Int) {
+pub proof fn codes_read_back(codes: [u64], width: Int) {
   require width >= 1, every code in codes { code < pow256(width) }
 
   claim packed(codes, width).size == codes.size * width
