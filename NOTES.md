@@ -21,6 +21,7 @@ None.
 12. Taking a part leaves the list that it came from as it was.
 13. A correct program with no claim of its own is never kept from release by the package's proofs,
     outside a limit that README.md gives.
+14. When I join calls that are proved never to panic, I can claim that my function never panics.
 
 ## Other rules
 - A unit of decoding work is one stored byte that a lookup goes through, from the restart point to

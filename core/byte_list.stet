@@ -28,7 +28,8 @@ pub type ByteList {
   pub readonly is_restart: ProofOnly<List<Bool>>,
 }
   claim @entries.size == @size and respects(@entries, @is_restart, @work_limit)
-  claim every entry in @entries { entry.size <= 1 << 48 }  // As any real list's size is.
+  // These hold of any real list, but a proof's lists have no limit.
+  claim @size <= 1 << 48 and every entry in @entries { entry.size <= 1 << 48 }
   claim @is_sorted == is_in_order(@entries)
   claim @records == encoded(@entries, @is_restart, @size)
   claim are_restarts(@entries, @is_restart, @restarts, @size)
@@ -130,10 +131,11 @@ fn shared_size(entries: [[u8]], index: Size) -> Size {
 
 // For an entry of `size` bytes that could share the first `shared` of them.
 fn record_sizes(shared: Size, size: Size) -> RecordSizes {
-  require shared <= size
+  require shared <= size <= 1 << 48
 
   claim result.full == record.size_of(0, size)
   claim result.change == record.size_of(shared, size - shared)
+  claim never panics
 
   RecordSizes {
     full: record.stored_size(0, size),

@@ -117,6 +117,7 @@ fn check_records(
     are_restarts(entries, is_restart, found.restarts, contents.size)
       and indexes_of(found.restarts) == contents.restart_points
       and found.is_sorted == is_in_order(entries)
+      and contents.size <= contents.records.size
       and contents.records.size + restart_size * found.restarts.size
         == total_size(entries, is_restart, contents.size)
       and (total_size(entries, is_restart, contents.size) <= found.least_size)

@@ -47,6 +47,16 @@ proof fn total_grows(entries: [[u8]], is_restart: [Bool], fewer: Int, count: Int
   }
 }
 
+// `is_smallest` only speaks of placements that a real list could hold.
+proof fn none_is_smaller(entries: [[u8]], best: [Bool], other: [Bool], limit: Int) {
+  require is_smallest(entries, best, limit), respects(entries, other, limit), other.size <= 1 << 48
+
+  claim best.size == entries.size
+  claim total_size(entries, best, entries.size) <= total_size(entries, other, entries.size)
+
+  unfold is_smallest(entries, best, limit)
+}
+
 proof fn best_is_no_larger(list: ByteList, start: Int, end: Int, best: [Bool]) {
   require 0 <= start <= end <= list.size
   require is_smallest(list.entries[start..end], best, list.work_limit)
@@ -58,7 +68,7 @@ proof fn best_is_no_larger(list: ByteList, start: Int, end: Int, best: [Bool]) {
   claim list.reach(start, end) <= 2 * list.stored_size()
 
   inherited_costs(list, start, end, end - start)
-  prove respects(list.entries[start..end], inherited(list, start, end), list.work_limit)
+  none_is_smaller(list.entries[start..end], best, inherited(list, start, end), list.work_limit)
   total_grows(list.entries[start..end], best, 0, end - start)
   total_grows(list.entries, list.is_restart, start, end)
   total_grows(list.entries, list.is_restart, end, list.size)
