@@ -44,6 +44,47 @@ fn whole(bytes: [u8]) -> StringList {
 fn main() { Console.print("{whole(StringList.new($five, 256).save()).size}") }
 END
 
+expect_released "A search, a part and a save of constants" "71 71" <<END
+import local/prefixlist { StringList }
+
+const built: StringList = StringList.new($five, 256) catch _ { panic("they fit") }
+const saved: List<u8> = built.save()
+const loaded: StringList = StringList.load(saved) catch _ { panic("it's a saved list") }
+
+fn ship(list: StringList, prefix: Str) -> List<u8> {
+  claim never panics
+
+  found = list.prefix_range(prefix)
+  list.part(found.start, found.end).save()
+}
+
+fn main() { Console.print("{ship(built, "car").size} {ship(loaded, "car").size}") }
+END
+
+expect_released "A load and a part of a type that has every code" 1 <<END
+import local/prefixlist { SavedSymbol, Symbol, SymbolList }
+
+type Id = distinct u32
+
+Id is Symbol, SavedSymbol {
+  width = 4
+  name = "Id"
+
+  fn code(self) -> u64 { u64(self) }
+  fn has_code(_code: u64) -> Bool { true }
+  fn from_code(code: u64) -> Id { Id(code) }
+}
+
+fn whole(bytes: [u8]) -> SymbolList<Id> {
+  claim never panics
+
+  list = SymbolList<Id>.load(bytes)
+  list.part(0, list.size)
+}
+
+fn main() { Console.print("{whole(SymbolList<Id>.new([[Id(1)]], 64).save()).size}") }
+END
+
 # This one does panic. It has to be refused for its own claim, and not for one of the package's.
 cat > src/main.stet <<END
 import local/prefixlist { StringList }
