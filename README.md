@@ -228,7 +228,6 @@ Where the proofs stop:
 - The bounds on comparing, and on the restart points that a search looks at, are proved only for `ByteList`. The other two lists pass their searches and parts to one.
 - Any call can still run out of memory.
 - A `must` line in your program doesn't use these proofs. `must not panic` refuses the calls that read a list, and `must only panic explicitly` asks you to check a search's range before you iterate over it. A `claim never panics` on your own function does use them.
-- If your program has a claim or a `must` line, and loads symbols of your own type, its release has to prove some of the package's claims for that type. It can fail if `has_code` or `from_code` would panic on a number that's too big for the width, though they're never given one. So have `has_code` refuse those first, as in `code < 1 << 32` at width 4.
 
 These are only tested:
 - That `stored_size` is the memory that the list really holds. test/memory.stet compares it with the runtime's count, to within 32 KB on lists of a few MB.

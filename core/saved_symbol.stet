@@ -112,6 +112,9 @@ fn ends_as_symbols<T: SavedSymbol>(entry: [u8], shared: Size) -> Bool {
 
 // The symbol that has a code, if there is one.
 fn symbol_for<T: SavedSymbol>(code: u64) -> T? {
+  // A user's type needn't answer for a number that's too big for its width.
+  proved require T.width >= 1 and code < pow256(T.width)
+
   claim (result is not none) == is_own<T>(code)
   claim if result is some(symbol) { symbol == T.from_code(code) }
   claim never panics
