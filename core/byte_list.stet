@@ -61,10 +61,7 @@ pub fn ByteList.new(entries: [[u8]], work_limit: Size) -> ByteList fails LimitTo
   claim if fails LimitTooLow { index, needed } { is_first_longest(entries, index, needed) }
   claim never panics
 
-  sizes = List.filled_by(
-    entries.size,
-    index => record_sizes(shared_size(entries, index), entries[index].size),
-  )
+  sizes = measure_records(entries)
   proof sizes_are_consistent(entries, sizes)
   if sizes.find_max_by(size => size.full) is some(index) and sizes[index].full > work_limit {
     prove every other: List<Bool> { not respects(entries, other, work_limit) } by {
@@ -96,6 +93,21 @@ pub fn ByteList.new(entries: [[u8]], work_limit: Size) -> ByteList fails LimitTo
   }
 }
 
+// Stet can't prove the claims of a list in a constant if its code reaches vector instructions, as
+// `common_prefix` does, from a function with a plain `require`. `List.filled_by` has one.
+fn measure_records(entries: [[u8]]) -> List<RecordSizes> {
+  claim are_sizes_of(entries, result)
+  claim never panics
+
+  var sizes = List<RecordSizes>()
+  sizes.reserve_exact(entries.size)
+  for index, entry in entries {
+    sizes.push(record_sizes(shared_size(entries, index), entry.size))
+  }
+
+  sizes
+}
+
 fn write_records(entries: [[u8]], is_restart: [Bool]) -> (List<u8>, List<Restart>) {
   proved require is_restart.size == entries.size and (entries.size == 0 or is_restart[0])
 
@@ -122,7 +134,7 @@ fn write_records(entries: [[u8]], is_restart: [Bool]) -> (List<u8>, List<Restart
 
 // How many bytes an entry has in common with the start of the one before it.
 fn shared_size(entries: [[u8]], index: Size) -> Size {
-  require index < entries.size
+  proved require index < entries.size
 
   claim result == shared_with_previous(entries, index)
 

@@ -12,7 +12,8 @@ pub fn has_only_text(list: ByteList) -> Bool {
 
 // Whether an entry is UTF-8, given that its first `shared` bytes are the start of one that is.
 fn ends_as_text(entry: [u8], shared: Size) -> Bool {
-  require shared <= entry.size
+  // With a plain `require`, Stet couldn't prove the claims of a list that's loaded in a constant.
+  proved require shared <= entry.size
 
   claim result == is_utf8(entry[last_start(entry, shared)..])
 
