@@ -115,6 +115,8 @@ Neither call holds all the entries in full, so time and memory grow only with th
 
 To save or load symbols of your own type, make it a `SavedSymbol` too. Without that, only those two calls don't compile. Its name and width identify it, so change the name if its codes change their meaning.
 
+That's why this example writes out each case's code, and doesn't use its position as the one above does. A new case moves those after it, and bytes that were saved by position would then load as other symbols, with no warning. Here you can add a case anywhere and the old codes keep their meaning. The `match` won't compile until you give it a code, which has to be one that no case has ever had.
+
 ```stet
 import local/prefixlist { SavedSymbol, Symbol, SymbolList }
 
@@ -124,9 +126,20 @@ Move is Symbol, SavedSymbol {
   width = 1
   name = "Move"
 
-  fn code(self) -> u64 { u64(Int(self)) }
-  fn has_code(code: u64) -> Bool { code < 3 }  // Loading gives from_code no other codes.
-  fn from_code(code: u64) -> Move { Move.all[Int(code)] }
+  // Saved bytes hold these numbers. Never change one, and give a new case a new one.
+  fn code(self) -> u64 {
+    match self {
+      :left => 0
+      :right => 1
+      :forward => 2
+    }
+  }
+
+  fn has_code(code: u64) -> Bool { Move.all.any(move => move.code() == code) }
+
+  fn from_code(code: u64) -> Move {
+    Move.all.first_where(move => move.code() == code) else panic("it's only given a Move's code")
+  }
 }
 
 fn main() {
