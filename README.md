@@ -102,7 +102,7 @@ The bytes may be damaged, or made by anyone. Loading checks every rule of a buil
 | `:another_kind` | Their checksum is right, but they're of another kind. Text loads only as text, bytes as bytes, and symbols as the very type that was saved. |
 | `:invalid` | Anything else that saving wouldn't have written. |
 
-The checksum only catches accidents. Someone who can change the bytes can give you a different valid list.
+The checksum only catches accidents. Someone who can change the bytes can give you a different valid list. It has the limit that its bytes give, however high, so check `work_limit` if you don't trust them.
 
 Neither call holds all the entries in full, so time and memory grow only with the saved bytes. These are the five million entries from above, timed by bench/main.stet. The peak is the resident memory of a program that reads the file and loads it, so it includes the given bytes.
 
@@ -178,6 +178,52 @@ It has only one entry in full at a time. So time and memory grow with the stored
 
 Planning a part takes 9 bytes for each entry, which is why short entries need more than the part's own size. It also keeps the entries within one limit's reach that could still be restart points, which only matters at a very high limit.
 
+## Releasing your program
+A program with nothing of its own to prove needs none of this package's proofs, so it can use any symbol type and keep any list in a constant.
+
+If it has a claim or a `must` line, or calls another package's function that has a `proved require`, its release may prove this package again, for your types and constants. That's what lets you write `claim never panics` on a function that mixes these calls, with ranges inside the list. Such a program has three limits, which come from how Stet proves things:
+
+- **It can only load a symbol type of your own if Stet can prove that its methods return,** for each number that fits the width and that `has_code` accepts. It usually can't if `from_code` builds a text or a list. So have the type hold its number, and make the text in another method.
+- **A constant can't hold a list that comes from `part`,** or that a function of yours with a `require` builds or loads. So keep that list's saved bytes in one constant, and load them in another.
+- **A function that claims never to panic can't name a constant that panics if its load fails,** since Stet doesn't look at the bytes. So pass the list to the function.
+
+This goes round all three:
+
+```stet
+import local/prefixlist { SavedSymbol, StringList, Symbol, SymbolList }
+
+type Country = distinct u16  // Two ASCII letters.
+
+Country is Symbol, SavedSymbol {
+  width = 2
+  name = "Country"
+
+  fn code(self) -> u64 { u64(self) }
+  fn has_code(code: u64) -> Bool { (code & 0x8080) == 0 }
+  fn from_code(code: u64) -> Country { Country(code) }
+}
+
+fn Country.letters(self) -> Text { u16(self).be_bytes().utf8_lossy() }
+
+const saved: List<u8> =
+  StringList.new(["car", "cat", "dog"], 64).part(0, 2).save() catch _ { panic("they fit") }
+const words: StringList = StringList.load(saved) catch _ { panic("it's a saved list") }
+
+fn matches(list: StringList, prefix: Str) -> StringList {
+  claim never panics
+
+  found = list.prefix_range(prefix)
+  list.part(found.start, found.end)
+}
+
+fn main() {
+  Console.print("{matches(words, "ca").size}")  // 2
+
+  bytes = SymbolList<Country>.new([[Country(0x4652)]], 64).save()
+  for trip in SymbolList<Country>.load(bytes).iter() { Console.print(trip[0].letters()) }  // FR
+}
+```
+
 ## The saved layout
 This is version 1. The numbers in the table are unsigned, with the highest byte first.
 
@@ -252,6 +298,7 @@ These are only tested:
 - The time and memory of saving and loading. test/scaling.stet loads entries that are over 10^12 bytes in full, and test/memory.stet holds ordinary loads of a few MB to three times their stored size. The peaks above were measured by hand. Bytes that were made to be costly can take about 20 times their size to load.
 - That a part has the very placement that a build would choose, among those that are equally small.
 - The time and memory of taking a part, and that it keeps none of the first list's memory. test/scaling.stet takes parts that are over 10^12 bytes in full, and test/memory.stet holds parts of a few MB to the memory that's described above. The table's figures were measured by hand.
+- That programs which import the package are released. Scripts in test/ release this page's examples and others, and slow/mixes.sh tries `claim never panics` on about 200 mixes of calls.
 - The wording of the failures.
 
 The tests also compare short lists with a model that tries every placement, and lists of a million entries with plain ones.
