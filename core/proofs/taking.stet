@@ -54,6 +54,7 @@ proof fn none_is_smaller(entries: [[u8]], best: [Bool], other: [Bool], limit: In
   claim best.size == entries.size
   claim total_size(entries, best, entries.size) <= total_size(entries, other, entries.size)
 
+  // An importer has to find this proof again, so it isn't left to a last resort.
   unfold is_smallest(entries, best, limit)
 }
 
