@@ -3,7 +3,7 @@
 ## Open questions
 - Are the three limits in README.md's "Releasing your program" acceptable as exceptions to rule 14?
   They only touch programs that have something of their own to prove. I kept the proofs, as the
-  ticket asks, since lifting the limits would take giving some of them up.
+  ticket asks, and found no way to lift the limits with all of them in place.
 
 ## Rules that must always hold
 1. Every entry comes back exactly as I gave it, at the same index, even if it's empty or repeated.
@@ -51,7 +51,8 @@
 - A user's symbol type is identified by its name and width. It's never one of the package's own
   types, even if it takes the same name.
 - The time and memory of saving and loading grow with the saved bytes, and never with the entries'
-  full size or a count that the bytes claim. Costly bytes may take about 20 times their size to load.
+  full size or a count that the bytes claim.
+- Costly bytes may take about 20 times their size to load, since that's still in proportion.
 - A loaded list has the limit that its bytes give, however high. It's for the caller to check it.
 - The package's failures and ranges needn't pass to programs in other languages.
 - Saving panics if the list holds a symbol whose code its own type disowns, since those bytes would
