@@ -97,6 +97,14 @@ test "a search, worked by hand" {
   expect list.prefix_range("e") == IndexRange { start: 6, end: 6 }
 }
 
+test "a prefix may be all of the highest byte" {
+  list = ByteList.new([[0xfe], [0xff], [0xff, 0xff]], 4)
+  expect list.restart_points() == [0, 1, 2]
+  expect list.prefix_range([0xff]) == IndexRange { start: 1, end: 3 }
+  expect list.prefix_range([0xff, 0xff]) == IndexRange { start: 2, end: 3 }
+  expect list.prefix_range([0xff, 0xff, 0xff]) == IndexRange { start: 3, end: 3 }
+}
+
 test "an empty list can be searched" {
   expect ByteList.new([], 0).prefix_range(each("", "a")) == IndexRange { start: 0, end: 0 }
 }

@@ -40,6 +40,15 @@ test "a part may be the whole list, or none of it" {
   expect empty.stored_size() == 0
 }
 
+test "an empty part of an unsorted list is searched, saved and loaded" {
+  empty = StringList.new(["b", "a"], 64).part(1, 1)
+  expect empty.is_sorted and empty.prefix_range("a") == IndexRange { start: 0, end: 0 }
+  expect empty.save().size == 52
+
+  loaded = StringList.load(empty.save())
+  expect loaded.size == 0 and loaded.work_limit == 64
+}
+
 fn panics(work: concurrent fn() -> Int) -> Bool {
   _ = tasks.isolated(() => work()) catch _ { return true }
   false
@@ -87,6 +96,16 @@ test "a part of a list of numbers" {
     expect taken.work_limit == 64 and taken.stored_size() == 26
     expect taken.prefix_range([0]) == IndexRange { start: 1, end: 2 }
   }
+}
+
+test "a part of a list of Chars may start at an entry that shared part of one" {
+  list = SymbolList<Char>.new([['a'], ['b'], ['b', 'c']], 64)
+  expect list.stored_size() == 29 and list.lookup_work(2) == 13
+  expect list.prefix_range(['b']) == IndexRange { start: 1, end: 3 }
+
+  taken = list.part(1, 3)
+  expect taken.stored_size() == 26 and taken.save().size == 70
+  expect SymbolList<Char>.load(taken.save()).iter().list() == ["b".char_list(), "bc".char_list()]
 }
 
 // It isn't a SavedSymbol.

@@ -79,6 +79,14 @@ test "text and bytes are different kinds" {
   expect StringList.load(ByteList.new(words(), 256).save()) fails :another_kind
 }
 
+test "a kind that isn't UTF-8 is another kind" {
+  bytes = StringList.new(["a"], 64).save()
+  expect bytes.size == 63 and bytes[44..48] == "text".bytes
+
+  changed = model.with_checksum(concat([bytes[..44], [0xff, 0xff, 0xff, 0xff], bytes[48..59]]))
+  expect StringList.load(changed) fails :another_kind
+}
+
 test "a lookup that's over the limit is invalid" {
   expect StringList.load(model.saved("text", words(), 19, [0])).lookup_work(4) == 19
   expect StringList.load(model.saved("text", words(), 18, [0])) fails :invalid

@@ -120,3 +120,9 @@ test "a list that could never be loaded isn't saved" {
   _ = tasks.isolated(() => list.save()) catch _ { [] }
   expect runtime.last_stop()?.message == "a SavedSymbol's has_code has to accept each of its codes"
 }
+
+test "a part is saved if it leaves out the codes that its type disowns" {
+  entries = List.filled_by(3, code => [Own<0, 1, 3, 2>.from_code(u64(code))].list())
+  bytes = SymbolList.new(entries, 64).part(0, 2).save()
+  expect bytes.size == 68 and SymbolList<Own<0, 1, 3, 2>>.load(bytes).iter().list() == entries[..2]
+}

@@ -36,6 +36,26 @@ test "the refusals" {
   expect StringList.new(["a", "B"], 6).prefix_range("a") fails NotSorted {}
 }
 
+test "a length of 128 takes a second byte, in work and in size" {
+  entries = ["a".repeat(127), "a".repeat(128)]
+  expect StringList.new(entries, 130) fails LimitTooLow { index: 1, needed: 131 }
+
+  tight = StringList.new(entries, 131)
+  expect tight.restart_points() == [0, 1] and tight.stored_size() == 292
+
+  roomy = StringList.new(entries, 132)
+  expect roomy.restart_points() == [0] and roomy.stored_size() == 148
+  expect roomy.lookup_work(1) == 132
+}
+
+test "text is in order when its UTF-8 bytes are" {
+  // In UTF-16, the last two would be the other way round.
+  list = StringList.new(["Z", "a", "\u{ffff}", "\u{1f600}"], 64)
+  expect list.is_sorted and list.stored_size() == 33
+  expect list.prefix_range("\u{1f600}") == IndexRange { start: 3, end: 4 }
+  expect list.prefix_range("z") == IndexRange { start: 2, end: 2 }
+}
+
 test "any text comes back exactly" (entries: List<Text>, slack: u8) {
   limit = (entries.map(entry => entry.size).max() else 0) + 4 + slack
   list = StringList.new(entries, limit)
