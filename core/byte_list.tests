@@ -1,8 +1,4 @@
-import ./model { Pieces }
-
-type FewEntries = List<Pieces> where it.size <= 8
-
-fn slices(entries: [List<u8>]) -> List<[u8]> { entries.map(entry => entry[..]) }
+import ./model { EntriesUpTo, Pieces, slices }
 
 test "an empty list has no entries, and takes no room" {
   list = ByteList.new([], 0)
@@ -51,7 +47,10 @@ test "every entry comes back, within the limit" (shapes: List<Pieces>, slack: u8
   }
 }
 
-test "it's the smallest list, and is refused only if there's none" (shapes: FewEntries, slack: i8) {
+test "it's the smallest list, and is refused only if there's none" (
+  shapes: EntriesUpTo<8>,
+  slack: i8,
+) {
   owned = shapes.map(pieces => model.spelled(pieces))
   entries = slices(owned)
   lowest = model.lowest_limit(entries)
@@ -69,7 +68,7 @@ test "it's the smallest list, and is refused only if there's none" (shapes: FewE
   }
 }
 
-test "iterating gives every run of entries, in order" (shapes: FewEntries, slack: u8) {
+test "iterating gives every run of entries, in order" (shapes: EntriesUpTo<8>, slack: u8) {
   owned = shapes.map(pieces => model.spelled(pieces))
   list = ByteList.new(slices(owned), model.lowest_limit(slices(owned)) + slack)
   expect list.iter().list() == owned
@@ -126,7 +125,7 @@ test "a search finds the entries with the prefix, and no others" (
   }
 }
 
-test "a search is refused exactly if the entries weren't sorted" (shapes: FewEntries) {
+test "a search is refused exactly if the entries weren't sorted" (shapes: EntriesUpTo<8>) {
   owned = shapes.map(pieces => model.spelled(pieces))
   list = ByteList.new(slices(owned), 1000)
   expect list.is_sorted == (owned == owned.sorted())

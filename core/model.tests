@@ -8,6 +8,8 @@ import crc
 pub type Piece = zero | letter | highest | short_run | long_run
 pub type Pieces = List<Piece> where it.size <= 4
 
+pub type EntriesUpTo<count> = List<Pieces> where it.size <= count
+
 pub fn spelled(pieces: [Piece]) -> List<u8> {
   pieces.flat_map(piece => match piece {
     :zero => List.filled(1, u8(0))
@@ -17,6 +19,9 @@ pub fn spelled(pieces: [Piece]) -> List<u8> {
     :long_run => List.filled(126, u8('a'))
   })
 }
+
+// The entries as a ByteList takes them.
+pub fn slices(entries: [List<u8>]) -> List<[u8]> { entries.map(entry => entry[..]) }
 
 fn number_size(number: Int) -> Int {
   if number < 128 { 1 } else { 1 + number_size(number / 128) }

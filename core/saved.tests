@@ -1,4 +1,5 @@
 import codec
+import ./model
 
 fn sample() -> List<u8> {
   write("text", Contents {
@@ -13,10 +14,8 @@ fn sample() -> List<u8> {
 fn with_number(at: Int, number: u64) -> List<u8> {
   var bytes = sample()
   bytes.store_be64(at, number)
-  resealed(bytes[..bytes.size - 4])
+  model.with_checksum(bytes[..bytes.size - 4])
 }
-
-fn resealed(body: [u8]) -> List<u8> { concat([body, crc.crc32(0, body).be_bytes()]) }
 
 test "the layout, worked by hand" {
   expect codec.hex(sample())
@@ -59,7 +58,7 @@ test "a refusal gives the first reason that applies" {
 }
 
 test "a right checksum doesn't make up for a missing part" {
-  expect read("text", resealed(sample()[..each(12..56)])) fails :invalid
+  expect read("text", model.with_checksum(sample()[..each(12..56)])) fails :invalid
 }
 
 test "a number that's too large is refused before it's used" {

@@ -1,12 +1,7 @@
 import prefixlist { ByteList, IndexRange, NotSorted }
 import sim
-import tasks
-import ../core/model { Pieces }
-
-type FewEntries = List<Pieces> where it.size <= 6
-type SomeEntries = List<Pieces> where it.size <= 14
-
-fn slices(entries: [List<u8>]) -> List<[u8]> { entries.map(entry => entry[..]) }
+import ../core/model { EntriesUpTo, slices }
+import ./helpers { panic_of }
 
 test "a part of a loaded list of bytes" {
   list = ByteList.load(ByteList.new(["b", "", "", "é", "è", "è"], 9).save())
@@ -16,7 +11,7 @@ test "a part of a loaded list of bytes" {
   for i, work in [4, 7, 9] { expect taken.lookup_work(i) == work }
 }
 
-test "a part has its range's entries, in the smallest list" (shapes: FewEntries, slack: u8) {
+test "a part has its range's entries, in the smallest list" (shapes: EntriesUpTo<6>, slack: u8) {
   owned = shapes.map(pieces => model.spelled(pieces))
   limit = model.lowest_limit(slices(owned)) + slack / 4
   list = ByteList.new(slices(owned), limit)
@@ -37,7 +32,7 @@ test "a part has its range's entries, in the smallest list" (shapes: FewEntries,
   expect list.save() == bytes
 }
 
-test "a part, and a part of that, save as a build would" (shapes: SomeEntries, slack: u8) {
+test "a part, and a part of that, save as a build would" (shapes: EntriesUpTo<14>, slack: u8) {
   unsorted = shapes.map(pieces => model.spelled(pieces))
   for entries in [copy unsorted, unsorted.sorted()] {
     limit = model.lowest_limit(slices(entries)) + slack / 4
@@ -80,14 +75,10 @@ test "an empty list has an empty part" {
   expect ByteList.new([], 0).part(0, 0).save() == ByteList.new([], 0).save()
 }
 
-fn taking_panics(list: ByteList, start: Int, end: Int) -> Bool {
-  _ = tasks.isolated(() => list.part(start, end).size) catch _ { return true }
-  false
-}
-
 test "a range that isn't inside the list panics" {
   sim.allow_panics(1)
   list = ByteList.new(["a", "b"], 9)
   (start, end) = each((2, 1), (-1, 1), (0, 3), (3, 3), (-1, -1), (Int.min_value(), Int.max_value()))
-  expect taking_panics(list, start, end) and not taking_panics(list, 0, 2)
+  expect panic_of(() => list.part(start, end).size) is not none
+  expect panic_of(() => list.part(0, 2).size) is none
 }

@@ -1,17 +1,17 @@
-import prefixlist { IndexRange, StringList, Symbol, SymbolList }
+import prefixlist { IndexRange, StringList, SymbolList }
 import sim
-import tasks
+import ./helpers { Move, panic_of }
 
 type FewTexts = List<Text> where it.size <= 8
 type FewSequences = List<List<i16>> where it.size <= 8
 
-fn words() -> StringList { StringList.new(["car", "card", "care", "cat", "dog"], 256) }
+fn word_list() -> StringList { StringList.new(["car", "card", "care", "cat", "dog"], 256) }
 
 test "the entries with a prefix are taken, saved and loaded" {
-  found = words().prefix_range("car")
+  found = word_list().prefix_range("car")
   expect found == IndexRange { start: 0, end: 3 }
 
-  taken = words().part(found.start, found.end)
+  taken = word_list().part(found.start, found.end)
   for list in [StringList.load(taken.save()), taken] {
     expect list.size == 3 and list.iter().list() == ["car", "card", "care"]
     expect list.work_limit == 256 and list.stored_size() == 27
@@ -20,7 +20,7 @@ test "the entries with a prefix are taken, saved and loaded" {
 }
 
 test "a part is numbered from 0, and has parts of its own" {
-  list = words()
+  list = word_list()
   taken = list.part(1, 4)
   expect taken.iter().list() == ["card", "care", "cat"] and taken.stored_size() == 28
   for i, work in [6, 9, 12] { expect taken.lookup_work(i) == work }
@@ -32,10 +32,10 @@ test "a part is numbered from 0, and has parts of its own" {
 }
 
 test "a part may be the whole list, or none of it" {
-  expect words().part(0, 5).save() == words().save()
+  expect word_list().part(0, 5).save() == word_list().save()
 
   index = each(2, 5)
-  empty = words().part(index, index)
+  empty = word_list().part(index, index)
   expect empty.size == 0 and empty.is_sorted and empty.work_limit == 256
   expect empty.stored_size() == 0
 }
@@ -49,19 +49,15 @@ test "an empty part of an unsorted list is searched, saved and loaded" {
   expect loaded.size == 0 and loaded.work_limit == 64
 }
 
-fn panics(work: concurrent fn() -> Int) -> Bool {
-  _ = tasks.isolated(() => work()) catch _ { return true }
-  false
-}
-
 test "a range that isn't inside the list panics" {
   sim.allow_panics(2)
-  text = words()
+  text = word_list()
   symbols = SymbolList<u8>.new([[1], [2], [3], [4], [5]], 256)
-  expect not panics(() => text.part(0, 5).size + symbols.part(0, 5).size)
+  expect panic_of(() => text.part(0, 5).size + symbols.part(0, 5).size) is none
 
   (start, end) = each((3, 2), (-1, 2), (0, 6))
-  expect panics(() => text.part(start, end).size) and panics(() => symbols.part(start, end).size)
+  expect panic_of(() => text.part(start, end).size) is not none
+  expect panic_of(() => symbols.part(start, end).size) is not none
 }
 
 test "a part of a loaded list may share part of a character" {
@@ -106,16 +102,6 @@ test "a part of a list of Chars may start at an entry that shared part of one" {
   taken = list.part(1, 3)
   expect taken.stored_size() == 26 and taken.save().size == 70
   expect SymbolList<Char>.load(taken.save()).iter().list() == ["b".char_list(), "bc".char_list()]
-}
-
-// It isn't a SavedSymbol.
-type Move = left | right | forward
-
-Move is Symbol {
-  width = 1
-
-  fn code(self) -> u64 { u64(Int(self)) }
-  fn from_code(code: u64) -> Move { Move.all[Int(code)] }
 }
 
 test "a part of a list that can't be saved" {

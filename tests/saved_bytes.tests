@@ -1,10 +1,7 @@
 import prefixlist { ByteList }
-import ../core/model { Pieces }
+import ../core/model { EntriesUpTo, Pieces, slices }
 
-type FewEntries = List<Pieces> where it.size <= 7
 type FewLengths = List<u8> where it.size <= 7
-
-fn slices(entries: [List<u8>]) -> List<[u8]> { entries.map(entry => entry[..]) }
 
 fn loaded(bytes: [u8]) -> ByteList? {
   ByteList.load(bytes) catch _ { none }
@@ -32,7 +29,7 @@ test "a list saves as the README says, and loads as it was" (shapes: List<Pieces
 }
 
 test "a placement loads exactly if it's within the limit and none is smaller" (
-  shapes: FewEntries,
+  shapes: EntriesUpTo<7>,
   slack: i8,
 ) {
   owned = shapes.map(pieces => model.spelled(pieces))
@@ -71,7 +68,7 @@ test "of the placements that load, a build chooses the one that restarts latest"
 }
 
 test "changed bytes with a right checksum only load if they're some list's" (
-  shapes: FewEntries,
+  shapes: EntriesUpTo<7>,
   slack: u8,
 ) {
   owned = shapes.map(pieces => model.spelled(pieces).first_items(3).list())

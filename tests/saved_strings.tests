@@ -1,7 +1,7 @@
 import prefixlist { ByteList, IndexRange, NotSorted, StringList }
 import ../core/model
 
-fn words() -> List<[u8]> { ["car", "card", "care", "cat", "dog"] }
+fn word_entries() -> List<[u8]> { ["car", "card", "care", "cat", "dog"] }
 
 fn saved_words() -> List<u8> {
   StringList.new(["car", "card", "care", "cat", "dog"], 256).save()
@@ -9,7 +9,7 @@ fn saved_words() -> List<u8> {
 
 test "a list of words is saved and loaded" {
   bytes = saved_words()
-  expect bytes.size <= 99 and bytes == model.saved("text", words(), 256, [0])
+  expect bytes.size <= 99 and bytes == model.saved("text", word_entries(), 256, [0])
 
   list = StringList.load(bytes)
   expect list.size == 5 and list.is_sorted and list.work_limit == 256
@@ -76,7 +76,7 @@ test "a later version is refused, with its number" {
 
 test "text and bytes are different kinds" {
   expect ByteList.load(saved_words()) fails :another_kind
-  expect StringList.load(ByteList.new(words(), 256).save()) fails :another_kind
+  expect StringList.load(ByteList.new(word_entries(), 256).save()) fails :another_kind
 }
 
 test "a kind that isn't UTF-8 is another kind" {
@@ -88,12 +88,12 @@ test "a kind that isn't UTF-8 is another kind" {
 }
 
 test "a lookup that's over the limit is invalid" {
-  expect StringList.load(model.saved("text", words(), 19, [0])).lookup_work(4) == 19
-  expect StringList.load(model.saved("text", words(), 18, [0])) fails :invalid
+  expect StringList.load(model.saved("text", word_entries(), 19, [0])).lookup_work(4) == 19
+  expect StringList.load(model.saved("text", word_entries(), 18, [0])) fails :invalid
 }
 
 test "a placement that isn't the smallest is invalid" {
-  expect StringList.load(model.saved("text", words(), 256, [0, 4])) fails :invalid
+  expect StringList.load(model.saved("text", word_entries(), 256, [0, 4])) fails :invalid
 }
 
 test "an entry that shares less than it could is invalid" {

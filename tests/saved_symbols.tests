@@ -1,8 +1,7 @@
 import prefixlist { ByteList, IndexRange, SavedSymbol, StringList, Symbol, SymbolList }
-import runtime
 import sim
-import tasks
 import ../core/model
+import ./helpers { panic_of }
 
 test "a list of numbers is saved and loaded" {
   bytes = SymbolList<i16>.new([[-1], [-1, 5], [0]], 64).save()
@@ -117,8 +116,8 @@ test "a type whose width isn't from 1 to 8 loads no entries, and doesn't panic" 
 test "a list that could never be loaded isn't saved" {
   sim.allow_panics(1)
   list = SymbolList.new(sequences<Own<0, 1, 3, 2>>(), 64)
-  _ = tasks.isolated(() => list.save()) catch _ { [] }
-  expect runtime.last_stop()?.message == "a SavedSymbol's has_code has to accept each of its codes"
+  expect panic_of(() => list.save().size)
+    == "a SavedSymbol's has_code has to accept each of its codes"
 }
 
 test "a part is saved if it leaves out the codes that its type disowns" {

@@ -1,6 +1,6 @@
 import prefixlist { IndexRange, LimitTooLow, NotSorted, StringList }
 import sim
-import tasks
+import ./helpers { panic_of }
 
 test "a list of words" {
   words = StringList.new(["car", "card", "care", "cat", "dog"], work_limit: 16)
@@ -76,15 +76,14 @@ test "text that's been sorted can be searched" (unsorted: List<Text>, cut: u8, s
   }
 }
 
-fn iterating_panics(list: StringList, start: Int, end: Int) -> Bool {
-  _ = tasks.isolated(() => list.iter_range(start, end).count()) catch _ { return true }
-  false
-}
-
 test "iterating outside the list panics, as a slice would" {
   sim.allow_panics(3)
   list = StringList.new(["a", "b"], 9)
-  expect not iterating_panics(list, 0, 2) and not iterating_panics(list, 2, 2)
-  expect iterating_panics(list, -1, 1) and iterating_panics(list, 0, 3)
-  expect iterating_panics(list, 2, 1)
+  for (start, end) in [(0, 2), (2, 2)] {
+    expect panic_of(() => list.iter_range(start, end).count()) is none
+  }
+
+  for (start, end) in [(-1, 1), (0, 3), (2, 1)] {
+    expect panic_of(() => list.iter_range(start, end).count()) is not none
+  }
 }

@@ -1,16 +1,6 @@
 import prefixlist { IndexRange, LimitTooLow, NotSorted, Symbol, SymbolList }
-import runtime
 import sim
-import tasks
-
-type Move = left | right | forward
-
-Move is Symbol {
-  width = 1
-
-  fn code(self) -> u64 { u64(Int(self)) }
-  fn from_code(code: u64) -> Move { Move.all[Int(code)] }
-}
+import ./helpers { Move, panic_of }
 
 test "a list of a user's own symbols" {
   routes = SymbolList<Move>.new([[], [:left], [:left, :forward], [:right, :right]], 8)
@@ -91,12 +81,6 @@ Only<bytes> is Symbol {
 
   fn code(self) -> u64 { 0 }
   fn from_code(_code: u64) -> Only<bytes> { Only {} }
-}
-
-// The message that a call panics with, or none if it doesn't.
-fn panic_of(call: concurrent fn() -> Int fails LimitTooLow | NotSorted) -> Text? {
-  _ = tasks.isolated(() => call()) catch tasks.StopReport(_) { return runtime.last_stop()?.message }
-  none
 }
 
 fn building_panic<T: Symbol + Copy>(symbol: T) -> Text? {
