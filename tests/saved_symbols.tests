@@ -57,71 +57,108 @@ test "part of a symbol is invalid" {
   expect SymbolList<u16>.load(model.saved("u16", [[1, 2], [1]], 99, [0])) fails :invalid
 }
 
-const names: List<Text> = ["Move", "Turn", "u8", "text", ""]
+// Describes a user's type. Each description below says only how it differs from these defaults.
+trait Description: Key + Owned {
+  const name: Str = "Move"
+  const width: Int = 1
 
-// A user's type. It has `count` values, says that it has `claimed` codes, and is named from
-// `names`.
-data Own<named, bytes, count, claimed> { number: u8 }
-
-Own<named, bytes, count, claimed> is Symbol, SavedSymbol {
-  width = bytes
-  name = names[named]
-
-  fn code(self) -> u64 { @number }
-  fn has_code(code: u64) -> Bool { code < claimed }
-  fn from_code(code: u64) -> Own<named, bytes, count, claimed> {
-    if code >= max(count, claimed) { panic("it was given a code that isn't its own") }
-    Own { number: u8(Int(code) % count) }
-  }
+  // How many values the type has, and how many codes its `has_code` accepts.
+  const value_count: Int = 3
+  const code_count: Int = 3
 }
 
-type Move = Own<0, 1, 3, 3>
+data Correct {}
+Correct is Description
+
+data NamedTurn {}
+NamedTurn is Description { name = "Turn" }
+
+data NamedU8 {}
+NamedU8 is Description { name = "u8" }
+
+data NamedText {}
+NamedText is Description { name = "text" }
+
+data Nameless {}
+Nameless is Description { name = "" }
+
+data OfWidth<bytes> {}
+OfWidth<bytes> is Description { width = bytes }
+
+data WithTwoValues {}
+
+WithTwoValues is Description {
+  value_count = 2
+  code_count = 2
+}
+
+data ClaimingAnExtraCode {}
+ClaimingAnExtraCode is Description { value_count = 2 }
+
+data DisowningItsLastCode {}
+DisowningItsLastCode is Description { code_count = 2 }
+
+// The type that's described.
+data Own<D: Description> { number: u8 }
+
+Own<D> is Symbol, SavedSymbol {
+  width = D.width
+  name = D.name
+
+  fn code(self) -> u64 { @number }
+  fn has_code(code: u64) -> Bool { code < D.code_count }
+  fn from_code(code: u64) -> Own<D> {
+    if code >= max(D.value_count, D.code_count) { panic("it was given a code that isn't its own") }
+    Own { number: u8(Int(code) % D.value_count) }
+  }
+}
 
 fn sequences<T: Symbol>() -> List<List<T>> {
   [[T.from_code(0)], [T.from_code(0), T.from_code(2)], [T.from_code(1)]]
 }
 
-fn saved_moves() -> List<u8> { SymbolList.new(sequences<Move>(), 64).save() }
+fn saved_moves() -> List<u8> { SymbolList.new(sequences<Own<Correct>>(), 64).save() }
 
 test "a user's type is saved under its width and name" {
   expect saved_moves() == model.saved("1:Move", [[0], [0, 2], [1]], 64, [0])
-  expect SymbolList<Move>.load(saved_moves()).iter().list() == sequences<Move>()
+  expect SymbolList<Own<Correct>>.load(saved_moves()).iter().list() == sequences<Own<Correct>>()
 }
 
 test "another name or width is another kind" {
-  expect SymbolList<Own<1, 1, 3, 3>>.load(saved_moves()) fails :another_kind
-  expect SymbolList<Own<0, 2, 3, 3>>.load(saved_moves()) fails :another_kind
-  expect SymbolList<Own<4, 1, 3, 3>>.load(saved_moves()) fails :another_kind
+  expect SymbolList<Own<NamedTurn>>.load(saved_moves()) fails :another_kind
+  expect SymbolList<Own<OfWidth<2>>>.load(saved_moves()) fails :another_kind
+  expect SymbolList<Own<Nameless>>.load(saved_moves()) fails :another_kind
 }
 
 test "a user's type can't take the name of one of the package's kinds" {
-  expect SymbolList<Own<2, 1, 3, 3>>.load(SymbolList<u8>.new([], 9).save()) fails :another_kind
-  expect SymbolList<u8>.load(SymbolList<Own<2, 1, 3, 3>>.new([], 9).save()) fails :another_kind
-  expect StringList.load(SymbolList<Own<3, 1, 3, 3>>.new([], 9).save()) fails :another_kind
+  expect SymbolList<Own<NamedU8>>.load(SymbolList<u8>.new([], 9).save()) fails :another_kind
+  expect SymbolList<u8>.load(SymbolList<Own<NamedU8>>.new([], 9).save()) fails :another_kind
+  expect StringList.load(SymbolList<Own<NamedText>>.new([], 9).save()) fails :another_kind
 }
 
 test "a code that the type doesn't have is invalid, and is never turned into a symbol" {
-  expect SymbolList<Own<0, 1, 2, 2>>.load(saved_moves()) fails :invalid
+  expect SymbolList<Own<WithTwoValues>>.load(saved_moves()) fails :invalid
 }
 
 test "so is a code that the type says it has, but turns into another's symbol" {
-  expect SymbolList<Own<0, 1, 2, 3>>.load(saved_moves()) fails :invalid
+  expect SymbolList<Own<ClaimingAnExtraCode>>.load(saved_moves()) fails :invalid
 }
 
 test "a type whose width isn't from 1 to 8 loads no entries, and doesn't panic" {
-  expect SymbolList<Own<0, 0, 3, 3>>.load(model.saved("0:Move", [[]], 9, [0])) fails :invalid
-  expect SymbolList<Own<0, 9, 3, 3>>.load(model.saved("9:Move", [[]], 9, [0])) fails :invalid
+  expect SymbolList<Own<OfWidth<0>>>.load(model.saved("0:Move", [[]], 9, [0])) fails :invalid
+  expect SymbolList<Own<OfWidth<9>>>.load(model.saved("9:Move", [[]], 9, [0])) fails :invalid
 }
 
 test "a list that could never be loaded isn't saved" {
   sim.allow_panics(1)
-  list = SymbolList.new(sequences<Own<0, 1, 3, 2>>(), 64)
+  list = SymbolList.new(sequences<Own<DisowningItsLastCode>>(), 64)
   expect panic_of(() => list.save().size)
     == "a SavedSymbol's has_code has to accept each of its codes"
 }
 
 test "a part is saved if it leaves out the codes that its type disowns" {
-  entries = List.filled_by(3, code => [Own<0, 1, 3, 2>.from_code(u64(code))].list())
+  entries = List.filled_by(3, code => [Own<DisowningItsLastCode>.from_code(u64(code))].list())
   bytes = SymbolList.new(entries, 64).part(0, 2).save()
-  expect bytes.size == 68 and SymbolList<Own<0, 1, 3, 2>>.load(bytes).iter().list() == entries[..2]
+  expect bytes.size == 68
+    and SymbolList<Own<DisowningItsLastCode>>.load(bytes).iter().list() == entries[..2]
 }
