@@ -10,16 +10,7 @@ try_mix() {
   expect_released "Given the $1 $given, \`list = $3; $4\`" true <<END
 import local/prefixlist { ${1%<*} }
 
-type Id = distinct u8
-
-Id is prefixlist.Symbol, prefixlist.SavedSymbol {
-  width = 1
-  name = "Id"
-
-  fn code(self) -> u64 { u64(self) }
-  fn has_code(_code: u64) -> Bool { true }
-  fn from_code(code: u64) -> Id { Id(code) }
-}
+$(id_type u8 1)
 
 data Letter { char: Char }
 

@@ -16,72 +16,80 @@ fn memory_left() -> Int {
   runtime.read(:memory_left) else panic("this task has a memory limit")
 }
 
-fn check(name: Str, measure: concurrent fn() -> Sizes fails LimitTooLow | LoadError) {
+// Measures the memory that the list from `make` holds. `inspect` checks that list's entries, and
+// returns its stored size.
+fn check_held<L: Owned>(
+  name: Str,
+  make: concurrent fn() -> L fails LimitTooLow | LoadError,
+  inspect: concurrent fn(L) -> Int,
+) {
   // Only a task with a limit of its own has its memory counted as it goes, and not by sampling.
-  sizes = tasks.isolated(limits: tasks.Limits { memory: 1 << 30 }, () => measure())
+  sizes = tasks.isolated(limits: tasks.Limits { memory: 1 << 30 }, () => {
+    before = memory_left()
+    list = make()
+    held = before - memory_left()
+
+    // Reading the list afterward stops the compiler from freeing any of it early.
+    Sizes { held, stored: inspect(list) }
+  })
+
   Console.print("{name}: holds {sizes.held} bytes, and its stored_size is {sizes.stored}")
   if not (sizes.stored <= sizes.held <= sizes.stored + allowance) { panic("the sizes differ") }
 }
 
-fn check_strings(name: Str, entries: [Text], work_limit: Size) {
-  check(name, () => {
-    before = memory_left()
-    list = StringList.new(entries, work_limit)
-    held = before - memory_left()
+// The script fails if `make` goes over `memory` at any moment, or its list hasn't `size` entries.
+fn check_peak(memory: Size, size: Size, make: concurrent fn() -> StringList fails LoadError) {
+  if tasks.isolated(limits: tasks.Limits { memory }, () => make().size) != size {
+    panic("the sizes differ")
+  }
+}
 
-    // Reading the list afterward stops the compiler from freeing any of it early.
-    if list.iter().list() != entries { panic("the entries differ") }
-    Sizes { held, stored: list.stored_size() }
-  })
+fn inspect_strings(list: StringList, entries: [Text]) -> Int {
+  if list.iter().list() != entries { panic("the entries differ") }
+  list.stored_size()
+}
+
+fn check_strings(name: Str, entries: [Text], work_limit: Size) {
+  check_held(
+    name,
+    () => StringList.new(entries, work_limit),
+    list => inspect_strings(list, entries),
+  )
 }
 
 fn check_symbols(name: Str, entries: [List<Char>], work_limit: Size) {
-  check(name, () => {
-    before = memory_left()
-    list = SymbolList.new(entries, work_limit)
-    held = before - memory_left()
-    if list.iter().list() != entries { panic("the entries differ") }
-    Sizes { held, stored: list.stored_size() }
-  })
+  check_held(
+    name,
+    () => SymbolList.new(entries, work_limit),
+    list => {
+      if list.iter().list() != entries { panic("the entries differ") }
+      list.stored_size()
+    },
+  )
 }
 
 fn check_loading(name: Str, entries: [Text], work_limit: Size) {
   built = StringList.new(entries, work_limit)
   bytes = built.save()
-  check("{name}, loaded", () => {
-    before = memory_left()
-    list = StringList.load(bytes)
-    held = before - memory_left()
-    if list.iter().list() != entries { panic("the entries differ") }
-    Sizes { held, stored: list.stored_size() }
-  })
-
-  // The script fails if the load goes over this at any moment.
-  limits = tasks.Limits { memory: 3 * built.stored_size() - bytes.size }
-  if tasks.isolated(limits: limits, () => StringList.load(bytes).size) != entries.size {
-    panic("the sizes differ")
-  }
+  check_held("{name}, loaded", () => StringList.load(bytes), list => inspect_strings(list, entries))
+  check_peak(3 * built.stored_size() - bytes.size, entries.size, () => StringList.load(bytes))
 }
 
 fn check_part(name: Str, entries: [Text], work_limit: Size) {
   (start, end) = (entries.size / 4, entries.size * 3 / 4)
-  check("{name}, part", () => {
-    // The whole list is gone by the time that the part is measured.
-    before = memory_left()
-    taken = StringList.new(entries, work_limit).part(start, end)
-    held = before - memory_left()
-    if taken.iter().list() != entries[start..end] { panic("the entries differ") }
-    Sizes { held, stored: taken.stored_size() }
-  })
+
+  // The whole list is gone by the time that the part is measured.
+  check_held(
+    "{name}, part",
+    () => StringList.new(entries, work_limit).part(start, end),
+    taken => inspect_strings(taken, entries[start..end]),
+  )
 
   // The plan takes 9 bytes an entry, and all but one of those are freed before the part is written.
   list = StringList.new(entries, work_limit)
   size = end - start
   needed = max(9 * size, list.part(start, end).stored_size() + size)
-  limits = tasks.Limits { memory: needed + 4 * allowance }
-  if tasks.isolated(limits: limits, () => list.part(start, end).size) != size {
-    panic("the sizes differ")
-  }
+  check_peak(needed + 4 * allowance, size, () => list.part(start, end))
 }
 
 fn main() {

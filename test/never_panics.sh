@@ -62,18 +62,9 @@ fn main() { Console.print("{ship(built, "car").size} {ship(loaded, "car").size}"
 END
 
 expect_released "A load and a part of a type that has every code" 1 <<END
-import local/prefixlist { SavedSymbol, Symbol, SymbolList }
+import local/prefixlist { SymbolList }
 
-type Id = distinct u32
-
-Id is Symbol, SavedSymbol {
-  width = 4
-  name = "Id"
-
-  fn code(self) -> u64 { u64(self) }
-  fn has_code(_code: u64) -> Bool { true }
-  fn from_code(code: u64) -> Id { Id(code) }
-}
+$(id_type u32 4)
 
 fn whole(bytes: [u8]) -> SymbolList<Id> {
   claim never panics

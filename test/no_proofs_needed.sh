@@ -8,16 +8,7 @@ try_every_call() {
   expect_released "Every call of a $1" "[1, 1, 1, 1, 1] true true" <<END
 import local/prefixlist { ${1%<*} }
 
-type Id = distinct u8
-
-Id is prefixlist.Symbol, prefixlist.SavedSymbol {
-  width = 1
-  name = "Id"
-
-  fn code(self) -> u64 { u64(self) }
-  fn has_code(code: u64) -> Bool { code < 256 }
-  fn from_code(code: u64) -> Id { Id(code) }
-}
+$(id_type u8 1 'code < 256')
 
 fn main() {
   list = $1.load($1.new([$2], 64).part(0, 1).save())

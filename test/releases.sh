@@ -37,18 +37,9 @@ END
 # Takes the type of number, its width and the saved size.
 try_number_type() {
   expect_released "A type that has every code of a $1" "$3 true" <<END
-import local/prefixlist { SavedSymbol, Symbol, SymbolList }
+import local/prefixlist { SymbolList }
 
-type Id = distinct $1
-
-Id is Symbol, SavedSymbol {
-  width = $2
-  name = "Id"
-
-  fn code(self) -> u64 { u64(self) }
-  fn has_code(_code: u64) -> Bool { true }
-  fn from_code(code: u64) -> Id { Id(code) }
-}
+$(id_type "$1" "$2")
 
 fn main() {
   bytes = SymbolList<Id>.new([[Id(1)]], 64).save()

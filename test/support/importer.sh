@@ -26,3 +26,22 @@ expect_released() {
     report "$1 should print $2"
   fi
 }
+
+# Prints a user's own number type, Id. Takes the type of number, its width, and optionally the body
+# of its `has_code`, which otherwise accepts every code.
+id_type() {
+  has_code="fn has_code(_code: u64) -> Bool { true }"
+  [ -z "$3" ] || has_code="fn has_code(code: u64) -> Bool { $3 }"
+  cat <<END
+type Id = distinct $1
+
+Id is prefixlist.Symbol, prefixlist.SavedSymbol {
+  width = $2
+  name = "Id"
+
+  fn code(self) -> u64 { u64(self) }
+  $has_code
+  fn from_code(code: u64) -> Id { Id(code) }
+}
+END
+}
