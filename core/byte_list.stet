@@ -7,7 +7,7 @@ import ./record { Decoder, decoded_bytes }
 import ./saved { Contents, LoadError }
 
 part building, lookup, iterating, searching, saving, taking, definitions
-part proofs/byte_list, proofs/saving, proofs/taking
+part proofs/byte_list, proofs/sizes, proofs/searching, proofs/saving, proofs/taking
 
 // The memory that a Restart takes.
 const restart_size = 16

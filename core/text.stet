@@ -2,6 +2,8 @@
 
 import ./byte_list { ByteList, shared_at }
 
+part proofs/text
+
 pub fn has_only_text(list: ByteList) -> Bool {
   claim result == every entry in list.entries { is_utf8(entry) }
   claim never panics
@@ -29,6 +31,8 @@ fn ends_as_text(entry: [u8], shared: Size) -> Bool {
   entry[start..].utf8() is not none
 }
 
+// The claims above are written in terms of these definitions.
+
 // Where the last character that begins before `end` starts.
 spec fn last_start(entry: [u8], end: Int) -> Int {
   claim result == 0 or (0 < result < end and not is_continuation_byte(entry, result))
@@ -39,27 +43,5 @@ spec fn last_start(entry: [u8], end: Int) -> Int {
     last_start(entry, end - 1)
   } else {
     end - 1
-  }
-}
-
-proof fn endings_decide(list: ByteList, count: Int) {
-  require 0 <= count <= list.size
-
-  claim (every i in 0..count { is_utf8(list.entries[i]) }) == every i in 0..count {
-    is_utf8(list.entries[i][last_start(list.entries[i], shared_at(list, i))..])
-  }
-
-  if count == 0 { return }
-  endings_decide(list, count - 1)
-  entry = list.entries[count - 1]
-  start = last_start(entry, shared_at(list, count - 1))
-
-  // Text can be cut where a character starts.
-  if start > 0 and is_utf8(entry) { utf8_part(entry, start, entry.size) }
-
-  // What comes before that is the previous entry's, cut in the same place.
-  if start > 0 and is_utf8(list.entries[count - 2]) and is_utf8(entry[start..]) {
-    utf8_part(list.entries[count - 2], 0, start)
-    utf8_join(list.entries[count - 2][..start], entry[start..])
   }
 }

@@ -46,17 +46,6 @@ spec fn entries_in(records: [u8], count: Int) -> [[u8]] {
   range_list(0, count).map(i => entry_in(records, i))
 }
 
-spec fn sizes_of(entries: [[u8]]) -> [RecordSizes] {
-  require every entry in entries { entry.size <= 1 << 48 }
-
-  claim are_sizes_of(entries, result)
-
-  range_list(0, entries.size).map(i => RecordSizes {
-    full: record_size(entries, i, true),
-    change: record_size(entries, i, false),
-  })
-}
-
 proof fn entries_read_back(list: ByteList, count: Int) {
   require 0 <= count <= list.size
 
@@ -79,39 +68,5 @@ proof fn contents_read_back(list: ByteList) {
     list.is_restart[i] == any restart in list.restarts { restart.index == i }
   } by {
     is_listed(list, i, list.restarts.size - 1)
-  }
-}
-
-// The planner's account of the smallest list agrees with the list's own.
-proof fn smallest_is_least(
-  entries: [[u8]],
-  sizes: [RecordSizes],
-  is_restart: [Bool],
-  limit: Int,
-  least: Int,
-) {
-  require are_sizes_of(entries, sizes), is_restart.size == entries.size
-  require every other: List<Bool> {
-    if placement.respects(sizes, other, limit) {
-      least <= placement.total_size(sizes, other, restart_size, sizes.size)
-    }
-  }
-
-  require any best: List<Bool> {
-    placement.respects(sizes, best, limit)
-      and least == placement.total_size(sizes, best, restart_size, sizes.size)
-  }
-
-  claim (total_size(entries, is_restart, entries.size) <= least)
-    == is_smallest(entries, is_restart, limit)
-
-  prove every other: List<Bool> {
-    if other.size == entries.size {
-      respects(entries, other, limit) == placement.respects(sizes, other, limit)
-        and total_size(entries, other, entries.size)
-          == placement.total_size(sizes, other, restart_size, sizes.size)
-    }
-  } by {
-    same_costs(entries, sizes, other, entries.size)
   }
 }
