@@ -8,7 +8,7 @@ pub module
 
 import ./core/byte_list { are_indexes_of, is_first_longest, is_in_order, respects, total_size }
 import ./core/record { decoded_bytes }
-import ./core/saved
+import ./core/layout
 import ./core/symbol
 import ./core/text
 
@@ -19,7 +19,7 @@ pub type ByteEntries = byte_list.Entries
 pub type IndexRange = byte_list.IndexRange
 pub type LimitTooLow = byte_list.LimitTooLow
 pub type NotSorted = byte_list.NotSorted
-pub type LoadError = saved.LoadError
+pub type LoadError = layout.LoadError
 
 pub type StringList {
   pub readonly size: Size,

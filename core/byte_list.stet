@@ -4,7 +4,7 @@
 import ./comparison { Position, compare, compared_bytes, is_common_size, position_of }
 import ./placement { Planner, RecordSizes }
 import ./record { Decoder, decoded_bytes }
-import ./saved { Contents, LoadError }
+import ./layout { Contents, LoadError }
 
 part building, lookup, iterating, searching, saving, taking, definitions
 part proofs/byte_list, proofs/sizes, proofs/searching, proofs/saving, proofs/taking

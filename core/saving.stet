@@ -1,4 +1,5 @@
-// Saves a list, and loads one from bytes that anyone may have made.
+// Saves a list, and loads one from bytes that anyone may have made. layout.stet has the frame of
+// those bytes, and this checks that what is inside it keeps the rules of a list.
 
 part of byte_list
 
@@ -25,7 +26,7 @@ pub fn ByteList.load(given: [u8]) -> ByteList fails LoadError {
 pub fn save_as(kind: [u8], list: ByteList) -> List<u8> {
   claim result == saved_form(kind, list)
 
-  saved.write(kind, Contents {
+  layout.write(kind, Contents {
     work_limit: list.work_limit,
     size: list.size,
     restart_points: list.restart_points(),
@@ -42,12 +43,12 @@ pub fn load_as(kind: [u8], given: [u8]) -> ByteList fails LoadError {
   claim never panics
 
   prove every list: ByteList {
-    (saved_form(kind, list) == given) == saved.holds(given, kind, contents_of(list))
+    (saved_form(kind, list) == given) == layout.holds(given, kind, contents_of(list))
   } by {
-    saved.only_layout_holds(given, kind, contents_of(list))
+    layout.only_layout_holds(given, kind, contents_of(list))
   }
 
-  from_contents(saved.read(kind, given)) else fail :invalid
+  from_contents(layout.read(kind, given)) else fail :invalid
 }
 
 fn from_contents(contents: Contents) -> ByteList? {
@@ -240,7 +241,9 @@ pub fn all_entries(list: ByteList, passes: pure fn([u8], Size) -> Bool) -> Bool 
 // The claims above are written in terms of these definitions.
 
 // The bytes that a list is saved as.
-pub spec fn saved_form(kind: [u8], list: ByteList) -> [u8] { saved.layout(kind, contents_of(list)) }
+pub spec fn saved_form(kind: [u8], list: ByteList) -> [u8] {
+  layout.bytes_of(kind, contents_of(list))
+}
 
 spec fn contents_of(list: ByteList) -> Contents {
   Contents {

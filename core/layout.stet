@@ -3,7 +3,7 @@
 
 import crc
 
-part proofs/saved
+part proofs/layout
 
 const magic = "PFXLIST\n"
 const version = 1
@@ -37,7 +37,7 @@ pub data Contents { work_limit: Size, size: Size, restart_points: List<Size>, re
 
 // `kind` says what the entries are made of.
 pub fn write(kind: [u8], contents: Contents) -> List<u8> {
-  claim result == layout(kind, contents)
+  claim result == bytes_of(kind, contents)
   claim never panics
 
   var bytes = List<u8>()
@@ -119,7 +119,7 @@ fn read_size(bytes: [u8], at: Size) -> Size? {
 
 // The claims above are written in terms of these definitions.
 
-pub spec fn layout(kind: [u8], contents: Contents) -> [u8] {
+pub spec fn bytes_of(kind: [u8], contents: Contents) -> [u8] {
   opaque
 
   body_of(kind, contents)
@@ -150,7 +150,7 @@ spec fn has_right_checksum(bytes: [u8]) -> Bool {
     and big_endian(bytes[bytes.size - 4..]) == crc.crc32_of(0, bytes[..bytes.size - 4])
 }
 
-// The same as `layout`, but field by field, as a reader sees it.
+// The same as `bytes_of`, but field by field, as a reader sees it.
 pub spec fn holds(bytes: [u8], kind: [u8], contents: Contents) -> Bool {
   points = contents.restart_points
   records = contents.records

@@ -1,4 +1,4 @@
-part of saved
+part of layout
 
 proof fn table_rows(points: [Size]) {
   claim every row in 0..points.size { number_at(table_of(points), 8 * row) == points[row] }
@@ -9,7 +9,7 @@ proof fn table_rows(points: [Size]) {
 proof fn layout_holds(kind: [u8], contents: Contents) {
   require kind.size <= 1 << 56
 
-  claim holds(layout(kind, contents), kind, contents)
+  claim holds(bytes_of(kind, contents), kind, contents)
 
   table_rows(contents.restart_points)
 }
@@ -36,7 +36,7 @@ proof fn same_number(bytes: [u8], at: Int, size: Int) {
 pub proof fn only_layout_holds(bytes: [u8], kind: [u8], contents: Contents) {
   require kind.size <= 1 << 56
 
-  claim holds(bytes, kind, contents) == (bytes == layout(kind, contents))
+  claim holds(bytes, kind, contents) == (bytes == bytes_of(kind, contents))
 
   layout_holds(kind, contents)
   if holds(bytes, kind, contents) {
