@@ -47,7 +47,7 @@ pub fn ByteList.new(entries: [[u8]], work_limit: Size) -> ByteList fails LimitTo
     same_costs(entries, sizes, other, entries.size)
   }
 
-  (records, restarts) = write_records(entries, is_restart)
+  Writer { records, restarts } = take write_records(entries, is_restart)
   ByteList {
     size: entries.size,
     is_sorted: entries.is_sorted(),
@@ -74,28 +74,27 @@ fn measure_records(entries: [[u8]]) -> List<RecordSizes> {
   sizes
 }
 
-fn write_records(entries: [[u8]], is_restart: [Bool]) -> (List<u8>, List<Restart>) {
+fn write_records(entries: [[u8]], is_restart: [Bool]) -> Writer {
   proved require is_restart.size == entries.size and (entries.size == 0 or is_restart[0])
 
-  claim result.0 == encoded(entries, is_restart, entries.size)
-  claim are_restarts(entries, is_restart, result.1, entries.size)
-  claim result.0.size + restart_size * result.1.size
-    == total_size(entries, is_restart, entries.size)
+  claim result.has_written(entries, is_restart, entries.size)
 
-  var records = List<u8>(), restarts = List<Restart>()
+  var writer = Writer {}
   for index, entry in entries {
-    invariant records == encoded(entries, is_restart, index)
-    invariant are_restarts(entries, is_restart, restarts, index)
-    invariant records.size + restart_size * restarts.size == total_size(entries, is_restart, index)
+    invariant writer.has_written(entries, is_restart, index)
 
-    if is_restart[index] { restarts.push(Restart { index, offset: records.size }) }
-    shared = if is_restart[index] { 0 } else { shared_size(entries, index) }
-    record.write(edit records, shared, entry[shared..])
+    if is_restart[index] {
+      writer.add_restart(index, entry)
+    } else {
+      writer.add_change(shared_size(entries, index), entry)
+    }
   }
 
-  records.shrink_to_fit()
-  restarts.shrink_to_fit()
-  (records, restarts)
+  // The room isn't set aside first, as it is for a part. Entries may borrow the same bytes, so
+  // their total needn't be a size that can be asked for.
+  writer.records.shrink_to_fit()
+  writer.restarts.shrink_to_fit()
+  writer
 }
 
 // How many bytes an entry has in common with the start of the one before it.

@@ -6,7 +6,7 @@ import ./placement { Planner, RecordSizes }
 import ./record { Decoder, decoded_bytes }
 import ./layout { Contents, LoadError }
 
-part building, lookup, iterating, searching, saving, taking, definitions
+part building, lookup, iterating, searching, saving, taking, writer, definitions
 part proofs/byte_list, proofs/sizes, proofs/searching, proofs/saving, proofs/taking
 
 // The memory that a Restart takes.

@@ -20,7 +20,7 @@ pub fn ByteList.part(self, start: Int, end: Int) -> ByteList {
 
   plan = @plan_part(start, end)
   proof best_is_no_larger(self, start, end, plan.is_restart)
-  (records, restarts) = @write_part(start, end, plan)
+  Writer { records, restarts } = take @write_part(start, end, plan)
   ByteList {
     size: end - start,
     is_sorted: plan.is_sorted,
@@ -79,24 +79,21 @@ fn ByteList.plan_part(self, start: Size, end: Size) -> Plan {
   Plan { is_restart, stored_size: Int(least_size), is_sorted }
 }
 
-fn ByteList.write_part(self, start: Size, end: Size, plan: Plan) -> (List<u8>, List<Restart>) {
+fn ByteList.write_part(self, start: Size, end: Size, plan: Plan) -> Writer {
   proved require start <= end <= @size
     and respects(@entries[start..end], plan.is_restart, @work_limit)
 
   spec entries = @entries[start..end]
-  claim result.0 == encoded(entries, plan.is_restart, entries.size)
-  claim are_restarts(entries, plan.is_restart, result.1, entries.size)
-  claim result.0.size + restart_size * result.1.size
-    == total_size(entries, plan.is_restart, entries.size)
+  claim result.has_written(entries, plan.is_restart, entries.size)
   claim decoded_bytes() <= @reach(start, end)
   claim compared_bytes() <= decoded_bytes()
   claim never panics
 
   // A list that grew and was then shrunk would be held twice.
-  var records = List<u8>(), restarts = List<Restart>()
+  var writer = Writer {}
   restart_count = plan.is_restart.count(is_restart => is_restart)
-  restarts.reserve_exact(restart_count)
-  records.reserve_exact(plan.stored_size - restart_size * restart_count)
+  writer.restarts.reserve_exact(restart_count)
+  writer.records.reserve_exact(plan.stored_size - restart_size * restart_count)
 
   var run = @iter_range(start, end)
   for index, is_restart in plan.is_restart {
@@ -104,18 +101,17 @@ fn ByteList.write_part(self, start: Size, end: Size, plan: Plan) -> (List<u8>, L
     invariant decoded_bytes() + @covered(run.index, end) <= @reach(start, end)
     invariant compared_bytes() <= decoded_bytes()
     invariant index == 0 or run.decoder.entry() == entries[index - 1]
-    invariant records == encoded(entries, plan.is_restart, index)
-    invariant are_restarts(entries, plan.is_restart, restarts, index)
-    invariant records.size + restart_size * restarts.size
-      == total_size(entries, plan.is_restart, index)
+    invariant writer.has_written(entries, plan.is_restart, index)
 
     change = run.next_change()
-    if is_restart { restarts.push(Restart { index, offset: records.size }) }
-    shared = if is_restart { 0 } else { change.shared }
-    record.write(edit records, shared, run.decoder.entry()[shared..])
+    if is_restart {
+      writer.add_restart(index, run.decoder.entry())
+    } else {
+      writer.add_change(change.shared, run.decoder.entry())
+    }
   }
 
-  (records, restarts)
+  writer
 }
 
 // How an entry stands to the one that was decoded before it. `shared` is all that they have in
