@@ -2,7 +2,7 @@
 // keeps. Each job has a part of its own, and definitions.stet has the terms that the claims use.
 
 import ./comparison { Position, compare, compared_bytes, is_common_size, position_of }
-import ./placement { Planner, RecordSizes }
+import ./placement { Placer, Planner, RecordSizes }
 import ./record { Decoder, decoded_bytes }
 import ./layout { Contents, LoadError }
 

@@ -52,7 +52,8 @@ data Candidate {
 }
 
 // Returns whether each entry is a restart point. Each one takes `overhead` bytes besides its
-// record. It takes linear time, whatever the limit is.
+// record. It takes linear time, whatever the limit is. A caller that has no room for a list of all
+// the sizes can give them to a Placer one at a time.
 internal fn choose_restarts(sizes: [RecordSizes], work_limit: Int, overhead: Size) -> List<Bool> {
   proved require is_consistent(sizes), every size in sizes { size.full <= work_limit }
 
@@ -66,14 +67,14 @@ internal fn choose_restarts(sizes: [RecordSizes], work_limit: Int, overhead: Siz
 
   claim terminates
 
-  var planner = Planner.new(work_limit, overhead, proof_only(sizes)), last_restarts = List<Size>()
+  var placer = Placer.new(sizes.size, work_limit, overhead, proof_only(sizes))
   for index, size in sizes {
-    invariant planner.is_at(sizes, work_limit, overhead, index) and planner.last == last_restarts
+    invariant placer.planner.is_at(sizes, work_limit, overhead, index)
 
-    last_restarts.push(planner.add(size))
+    placer.add(size)
   }
 
-  planner.best_restarts(last_restarts)
+  placer.best_restarts()
 }
 
 // Works out the smallest size of a list, one entry at a time. It only keeps the entries that could
@@ -90,7 +91,7 @@ pub type Planner {
   window: Deque<Candidate>,
   // The whole list, and what's been worked out for each entry so far. These take no memory.
   sizes: ProofOnly<List<RecordSizes>>,
-  pub readonly last: ProofOnly<List<Size>>,
+  last: ProofOnly<List<Size>>,
   least: ProofOnly<List<i128>>,
 }
   claim is_consistent(@sizes) and is_solved(@sizes, @work_limit, @overhead, @last, @least, @count)
@@ -108,6 +109,11 @@ pub spec fn Planner.is_at(
   count: Int,
 ) -> Bool {
   @sizes == sizes and @work_limit == work_limit and @overhead == overhead and @count == count
+}
+
+// Whether these are the sizes of its next entry, and that entry is within the limit in full.
+spec fn Planner.is_next(self, size: RecordSizes) -> Bool {
+  @count < @sizes.size <= 1 << 56 and size == @sizes[@count] and size.full <= @work_limit
 }
 
 internal fn Planner.new(
@@ -134,8 +140,7 @@ internal fn Planner.new(
 
 // Takes the next entry, and returns the last restart point of the smallest list that ends with it.
 internal inline fn Planner.add(edit self, size: RecordSizes) -> Size {
-  proved require @count < @sizes.size <= 1 << 56
-  proved require size == @sizes[@count] and size.full <= @work_limit
+  proved require @is_next(size)
 
   claim @is_at(old @sizes, old @work_limit, old @overhead, old @count + 1)
   claim @last == old @last + [result]
@@ -216,33 +221,73 @@ internal fn Planner.least_size(self) -> i128 {
   @total_changes + @least_added
 }
 
-// Whether each entry is a restart point of that list. It takes all the answers that `add` gave.
-internal fn Planner.best_restarts(self, last_restarts: [Size]) -> List<Bool> {
-  proved require @count == @sizes.size and last_restarts == @last
+// A Planner that can also say where the restart points go. That takes 8 bytes for each entry, so
+// loading, which only needs the least size, uses a Planner alone.
+pub type Placer {
+  pub readonly planner: Planner,
+  // What the planner answered for each entry so far.
+  last_restarts: List<Size>,
+}
+  claim @last_restarts == @planner.last
 
-  claim respects(@sizes, result, @work_limit)
+// Sets aside room for `count` entries.
+internal fn Placer.new(
+  count: Size,
+  work_limit: Int,
+  overhead: Size,
+  sizes: ProofOnly<List<RecordSizes>>,
+) -> Placer {
+  proved require is_consistent(sizes)
+
+  claim result.planner.is_at(sizes, work_limit, overhead, 0)
+
+  var last_restarts = List<Size>()
+  last_restarts.reserve_exact(count)
+  Placer { planner: Planner.new(work_limit, overhead, sizes), last_restarts }
+}
+
+internal inline fn Placer.add(edit self, size: RecordSizes) {
+  proved require @planner.is_next(size)
+
+  spec before = old @planner
+  claim @planner.is_at(before.sizes, before.work_limit, before.overhead, before.count + 1)
+  claim never panics
+
+  @last_restarts.push(@planner.add(size))
+}
+
+// Whether each entry is a restart point of the smallest list, once it has been given all of them.
+internal fn Placer.best_restarts(self) -> List<Bool> {
+  proved require @planner.count == @planner.sizes.size
+
+  spec sizes = @planner.sizes
+  spec limit = @planner.work_limit
+  spec overhead = @planner.overhead
+  claim respects(sizes, result, limit)
   claim every other: List<Bool> {
-    if respects(@sizes, other, @work_limit) {
-      total_size(@sizes, result, @overhead, @count) <= total_size(@sizes, other, @overhead, @count)
+    if respects(sizes, other, limit) {
+      total_size(sizes, result, overhead, sizes.size)
+        <= total_size(sizes, other, overhead, sizes.size)
     }
   } by {
-    none_is_better(@sizes, @work_limit, @overhead, @last, @least, other, @count)
+    none_is_better(sizes, limit, overhead, @planner.last, @planner.least, other, sizes.size)
   }
 
   claim never panics
   claim terminates
 
-  var is_restart = List.filled(@count, false), end = @count
+  count = @planner.count
+  var is_restart = List.filled(count, false), end = count
   while end > 0 {
     decreases end
     invariant every i in 0..end { not is_restart[i] }
-    invariant end == @count or is_restart[end]
-    invariant is_traced(is_restart, last_restarts, end)
+    invariant end == count or is_restart[end]
+    invariant is_traced(is_restart, @last_restarts, end)
 
-    end = last_restarts[end - 1]
+    end = @last_restarts[end - 1]
     is_restart[end] = true
   }
 
-  proof traced_is_best(@sizes, @work_limit, @overhead, @last, @least, is_restart, @count)
+  proof traced_is_best(sizes, limit, overhead, @planner.last, @planner.least, is_restart, count)
   is_restart
 }

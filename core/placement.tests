@@ -55,8 +55,7 @@ test "no placement is smaller" (shapes: Shapes, slack: Small, overhead: Small) {
   chosen = choose_restarts(sizes, limit, overhead)
   expect smallest is not none and size_within_limit(sizes, chosen, limit, overhead) == smallest
 
-  var planner = Planner.new(limit, overhead, proof_only(sizes))
-  var last_restarts = List<Size>()
-  for size in sizes { last_restarts.push(planner.add(size)) }
-  expect Int(planner.least_size()) == smallest and planner.best_restarts(last_restarts) == chosen
+  var placer = Placer.new(sizes.size, limit, overhead, proof_only(sizes))
+  for size in sizes { placer.add(size) }
+  expect Int(placer.planner.least_size()) == smallest and placer.best_restarts() == chosen
 }

@@ -35,6 +35,8 @@ pub fn ByteList.part(self, start: Int, end: Int) -> ByteList {
 // The smallest list of some entries.
 data Plan { is_restart: List<Bool>, stored_size: Size, is_sorted: Bool }
 
+// A build gives `choose_restarts` a list of every record's sizes. That would take another 16 bytes
+// for each entry, so this places each one as it's decoded.
 fn ByteList.plan_part(self, start: Size, end: Size) -> Plan {
   proved require start <= end <= @size
 
@@ -50,9 +52,7 @@ fn ByteList.plan_part(self, start: Size, end: Size) -> Plan {
   spec sizes = sizes_of(entries)
   proof sizes_are_consistent(entries, sizes)
   size = end - start
-  var planner = Planner.new(@work_limit, restart_size, proof_only(sizes))
-  var last_restarts = List<Size>(), is_sorted = true
-  last_restarts.reserve_exact(size)
+  var placer = Placer.new(size, @work_limit, restart_size, proof_only(sizes)), is_sorted = true
 
   var run = @iter_range(start, end)
   for index in 0..size {
@@ -60,7 +60,7 @@ fn ByteList.plan_part(self, start: Size, end: Size) -> Plan {
     invariant decoded_bytes() + @covered(run.index, end) <= @reach(start, end)
     invariant index == 0 or run.decoder.entry() == entries[index - 1]
     invariant is_sorted == is_in_order(entries[..index])
-    invariant planner.is_at(sizes, @work_limit, restart_size, index)
+    invariant placer.planner.is_at(sizes, @work_limit, restart_size, index)
 
     proof fits_in_full(self, run.index)
     change = run.next_change()
@@ -68,11 +68,11 @@ fn ByteList.plan_part(self, start: Size, end: Size) -> Plan {
     // Whatever came before the first entry isn't in the part.
     shared = if index == 0 { 0 } else { change.shared }
     is_sorted = is_sorted and (index == 0 or change.is_in_order)
-    last_restarts.push(planner.add(record_sizes(shared, run.decoder.entry().size)))
+    placer.add(record_sizes(shared, run.decoder.entry().size))
   }
 
-  is_restart = planner.best_restarts(last_restarts)
-  least_size = planner.least_size()
+  is_restart = placer.best_restarts()
+  least_size = placer.planner.least_size()
   proof same_costs(entries, sizes, is_restart, size)
   proof smallest_is_least(entries, sizes, is_restart, @work_limit, least_size)
   proof best_is_no_larger(self, start, end, is_restart)
