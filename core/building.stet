@@ -106,20 +106,6 @@ fn shared_size(entries: [[u8]], index: Size) -> Size {
   if index == 0 { 0 } else { entries[index].common_prefix(entries[index - 1]).size }
 }
 
-// For an entry of `size` bytes that could share the first `shared` of them.
-fn record_sizes(shared: Size, size: Size) -> RecordSizes {
-  require shared <= size <= 1 << 48
-
-  claim result.full == record.size_of(0, size)
-  claim result.change == record.size_of(shared, size - shared)
-  claim never panics
-
-  RecordSizes {
-    full: record.stored_size(0, size),
-    change: record.stored_size(shared, size - shared),
-  }
-}
-
 // The claims above are written in terms of these definitions.
 
 // Whether an entry's full record takes `size` bytes, no other takes more, and none before it as

@@ -3,10 +3,10 @@
 
 import ./comparison { Position, compare, compared_bytes, is_common_size, position_of }
 import ./placement { Placer, Planner, RecordSizes }
-import ./record { Decoder, decoded_bytes }
+import ./record { Decoder, Record, decoded_bytes }
 import ./layout { Contents, LoadError }
 
-part building, lookup, iterating, searching, saving, taking, writer, definitions
+part building, lookup, iterating, searching, saving, taking, change, writer, definitions
 part proofs/byte_list, proofs/sizes, proofs/searching, proofs/saving, proofs/taking
 
 // The memory that a Restart takes.

@@ -152,17 +152,17 @@ fn check_records(
     if restarts_here { restarts.push(Restart { index, offset }) }
     prove are_restarts(entries, is_restart, restarts, index + 1)
     proof encoded_grows(entries, is_restart, index + 1, size)
-    step =
-      try read_step(records, offset, decoder.entry(), restarts_here, proof_only(entries[index]))
+    change =
+      try check_record(records, offset, decoder.entry(), restarts_here, proof_only(entries[index]))
     offset += decoder.advance(records, offset)
 
     restart = restarts[restarts.size - 1]
     proof work_is_span(entries, is_restart, restart.index, index)
     if offset - restart.offset > work_limit { return none }
 
-    is_sorted = is_sorted and step.is_in_order
+    is_sorted = is_sorted and change.is_in_order
     proof full_is_least_work(entries, sizes, is_restart, index)
-    _ = planner.add(step.sizes)
+    _ = planner.add(record_sizes(change.shared, decoder.entry().size))
   }
 
   if offset != records.size { return none }
@@ -171,30 +171,26 @@ fn check_records(
   Findings { restarts, is_sorted, least_size }
 }
 
-// How an entry stands to the one before it.
-data Step { sizes: RecordSizes, is_in_order: Bool }
-
-// Returns none unless the record at `offset` is just what a build would write after `previous`. It
-// doesn't look at the shared bytes, since a short record may stand for a long entry.
-inline fn read_step(
+// Returns none unless the record at `offset` is just what a build would write after `previous`.
+// A part needs none of these checks, since it reads a list's own records.
+inline fn check_record(
   records: [u8],
   offset: Size,
   previous: [u8],
   is_restart: Bool,
   entry: ProofOnly<List<u8>>,
-) -> Step? {
+) -> Change? {
   proved require entry == entry_after(previous, records, offset) and previous.size <= offset
 
   spec common = common_size(entry, previous)
   spec kept = if is_restart { 0 } else { common }
   claim (result is not none) == appears_at(records, record.encoding(kept, entry[kept..]), offset)
-  claim if result is some(step) {
+  claim if result is some(change) {
     record.parse(records, offset) is some(parsed)
       and parsed.shared == kept
       and parsed.end == offset + record.size_of(kept, entry.size - kept)
-      and step.sizes.full == record.size_of(0, entry.size)
-      and step.sizes.change == record.size_of(common, entry.size - common)
-      and step.is_in_order == not entry.less(previous)
+      and change.shared == common
+      and change.is_in_order == not entry.less(previous)
   }
 
   claim never panics
@@ -213,15 +209,10 @@ inline fn read_step(
   if found.end - offset != record.stored_size(found.shared, found.ending.size) { return none }
   proof record.is_as_written(records, offset)
 
-  rest = compare(found.ending, try previous.slice(found.shared, previous.size))
-  shared = found.shared + rest.matched
-  prove shared == common
-  if found.shared != (if is_restart { 0 } else { shared }) { return none }
-
-  Step {
-    sizes: record_sizes(shared, found.shared + found.ending.size),
-    is_in_order: rest.position is not :before,
-  }
+  if found.shared > previous.size { return none }
+  change = change_of(found, previous)
+  if found.shared != (if is_restart { 0 } else { change.shared }) { return none }
+  change
 }
 
 // Whether every entry passes a test. The test is told how many bytes were kept from the entry

@@ -68,6 +68,9 @@ fn ByteList.plan_part(self, start: Size, end: Size) -> Plan {
     // Whatever came before the first entry isn't in the part.
     shared = if index == 0 { 0 } else { change.shared }
     is_sorted = is_sorted and (index == 0 or change.is_in_order)
+
+    // Importers have to find this proof again, and without this step it takes a long search.
+    prove run.decoder.entry() == entries[index] and shared == shared_with_previous(entries, index)
     placer.add(record_sizes(shared, run.decoder.entry().size))
   }
 
@@ -114,12 +117,7 @@ fn ByteList.write_part(self, start: Size, end: Size, plan: Plan) -> Writer {
   writer
 }
 
-// How an entry stands to the one that was decoded before it. `shared` is all that they have in
-// common, even if the entry is a restart point.
-data Change { shared: Size, is_in_order: Bool }
-
-// Decodes the next entry. It doesn't look at the bytes that the record keeps from the one before,
-// since a short record may stand for a long entry.
+// Decodes the next entry, and returns how it stands to the one that was decoded before it.
 inline fn Entries.next_change(edit self) -> Change {
   proved require @index < @end
 
@@ -134,10 +132,9 @@ inline fn Entries.next_change(edit self) -> Change {
 
   proof is_readable(@list, @index)
   found = record.read(@list.records, @offset) else panic("every entry has a record")
-  proof comparison.resumes(entry, previous, found.shared)
-  rest = compare(found.ending, @decoder.entry()[found.shared..])
+  change = change_of(found, @decoder.entry())
   _ = @advance()
-  Change { shared: found.shared + rest.matched, is_in_order: rest.position is not :before }
+  change
 }
 
 // The claims above are written in terms of these definitions.
