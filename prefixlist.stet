@@ -21,6 +21,10 @@ pub type LimitTooLow = byte_list.LimitTooLow
 pub type NotSorted = byte_list.NotSorted
 pub type LoadError = layout.LoadError
 
+// A part may need one restart point that its list didn't have, at its first entry. This is the
+// figure that README.md promises, so it's written out here and not taken from the code.
+const part_overhead = 16
+
 pub type StringList {
   pub readonly size: Size,
   pub readonly is_sorted: Bool,
@@ -118,7 +122,7 @@ pub fn StringList.part(self, start: Int, end: Int) -> StringList {
   require 0 <= start <= end <= @size
 
   claim result.entries() == @entries()[start..end] and result.work_limit == @work_limit
-  claim result.stored_size() <= @bytes.reach(start, end) + 16
+  claim result.stored_size() <= @bytes.reach(start, end) + part_overhead
   claim decoded_bytes() <= 2 * @bytes.reach(start, end)
   claim never panics
 
@@ -308,7 +312,7 @@ pub fn SymbolList.part(self, start: Int, end: Int) -> SymbolList<T> {
   require 0 <= start <= end <= @size
 
   claim result.entries == @entries[start..end] and result.work_limit == @work_limit
-  claim result.stored_size() <= @bytes.reach(start, end) + 16
+  claim result.stored_size() <= @bytes.reach(start, end) + part_overhead
   claim decoded_bytes() <= 2 * @bytes.reach(start, end)
   claim never panics
 
@@ -420,7 +424,9 @@ pub SymbolEntries<T> is Iterator {
   }
 }
 
-// Gives back the symbols that the bytes were written from.
+// Undoes `symbol.encode`. It isn't beside that function because it would have to be `pub` there,
+// and a `pub` function with a `proved require` makes every importer's release prove the package
+// again.
 fn as_symbols<T: Symbol>(bytes: [u8], symbols: ProofOnly<List<T>>) -> List<T> {
   proved require symbol.are_storable(symbols) and bytes == symbol.encoding(symbols)
 

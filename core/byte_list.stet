@@ -30,8 +30,9 @@ pub type ByteList {
   pub readonly is_restart: ProofOnly<List<Bool>>,
 }
   claim @entries.size == @size and respects(@entries, @is_restart, @work_limit)
-  // These hold of any real list, but a proof's lists have no limit.
-  claim @size <= 1 << 48 and every entry in @entries { entry.size <= 1 << 48 }
+  // No real list or string has more than `Size.max_items()` items, but a proof's lists have no
+  // limit. So proofs carry that bound around, to show that a sum of sizes is still a Size.
+  claim @size <= Size.max_items() and every entry in @entries { entry.size <= Size.max_items() }
   claim @is_sorted == is_in_order(@entries)
   claim @records == encoded(@entries, @is_restart, @size)
   claim are_restarts(@entries, @is_restart, @restarts, @size)

@@ -111,7 +111,7 @@ fn read_contents(body: [u8], table_at: Size) -> Contents? {
 }
 
 fn read_size(bytes: [u8], at: Size) -> Size? {
-  claim (result is not none) == (at + 8 <= bytes.size and number_at(bytes, at) <= 1 << 56)
+  claim (result is not none) == (at + 8 <= bytes.size and number_at(bytes, at) <= Size.largest())
   claim if result is some(number) { number == number_at(bytes, at) }
 
   Size.of(try bytes.be64(at))

@@ -2,6 +2,12 @@
 
 part of byte_list
 
+const cache_line_size = 64
+
+// How many cache lines a lookup asks for after its first. Five hold all the records of a lookup at
+// a limit of 256, with one to spare.
+const prefetched_lines = 5
+
 // Returns the entry at an index, or none if there isn't one.
 pub fn ByteList.get(self, index: Int) -> List<u8>? {
   claim if 0 <= index < @size {
@@ -32,7 +38,7 @@ fn ByteList.decode(self, index: Size, edit decoder: Decoder) -> Size {
   proof work_is_span(@entries, @is_restart, restart.index, index)
 
   // Each record says where the next one is, so without this their cache misses come one at a time.
-  for line in 1..6 { @records.prefetch(restart.offset + 64 * line) }
+  for line in 1..prefetched_lines + 1 { @records.prefetch(restart.offset + cache_line_size * line) }
 
   var offset = restart.offset
   for next in restart.index..index + 1 {

@@ -77,6 +77,10 @@ internal fn choose_restarts(sizes: [RecordSizes], work_limit: Int, overhead: Siz
   placer.best_restarts()
 }
 
+// More than a restart point can add to a list's size, or take from it. It adds its full record and
+// the overhead, less the record that it replaces, and each of those is a Size.
+const max_added_size = 4 * Size.largest()
+
 // Works out the smallest size of a list, one entry at a time. It only keeps the entries that could
 // still be the last restart point.
 pub type Planner {
@@ -98,7 +102,8 @@ pub type Planner {
   claim @total_changes == changes(@sizes, @count) and @least_added == @least[@count]
   claim is_window(@sizes, @work_limit, @overhead, @least, @window.items(), @count, @total_changes)
   claim @count == 0 or (@window.size > 0 and @window[@window.size - 1].index == @count - 1)
-  claim every i in 0..=@count { -(i << 58) <= @least[i] <= i << 58 }
+  // This shows that the totals fit in an i128.
+  claim every i in 0..=@count { -i * max_added_size <= @least[i] <= i * max_added_size }
 
 // Whether it has been given the first `count` entries of this list.
 pub spec fn Planner.is_at(
@@ -113,7 +118,7 @@ pub spec fn Planner.is_at(
 
 // Whether these are the sizes of its next entry, and that entry is within the limit in full.
 spec fn Planner.is_next(self, size: RecordSizes) -> Bool {
-  @count < @sizes.size <= 1 << 56 and size == @sizes[@count] and size.full <= @work_limit
+  @count < @sizes.size <= Size.largest() and size == @sizes[@count] and size.full <= @work_limit
 }
 
 internal fn Planner.new(
@@ -202,7 +207,7 @@ internal inline fn Planner.add(edit self, size: RecordSizes) -> Size {
 
 // The size of the smallest list, once it has been given all of the entries.
 internal fn Planner.least_size(self) -> i128 {
-  proved require @count == @sizes.size <= 1 << 48
+  proved require @count == @sizes.size <= Size.max_items()
 
   claim every other: List<Bool> {
     if respects(@sizes, other, @work_limit) {

@@ -6,6 +6,9 @@ import leb128
 
 part proofs/record
 
+// A varint has seven bits in each byte, so the numbers below this take one.
+const varint_base = 128
+
 // `end` is where the next record starts.
 pub data Record { shared: Size, ending: [u8], end: Size }
 
@@ -23,11 +26,12 @@ pub fn stored_size(shared: Size, ending_size: Size) -> Int {
 }
 
 fn varint_size(number: Size) -> Int {
+  // A Size has at most 57 bits, which take nine bytes.
   claim result == leb128.encoding(number).size and result <= 9
 
   var size = 1, rest = number
-  while rest >= 128 {
-    rest /= 128
+  while rest >= varint_base {
+    rest /= varint_base
     size += 1
   }
 
@@ -51,7 +55,9 @@ pub fn read(records: [u8], start: Size) -> Record? {
       and found.end == parsed.end
   }
 
-  claim if result is some(found) and found.shared <= 1 << 48 { parse(records, start) is not none }
+  claim if result is some(found) and found.shared <= Size.max_items() {
+    parse(records, start) is not none
+  }
 
   var at: Int = start
   shared = try Size.of(try leb128.read(records, edit at))
@@ -71,7 +77,9 @@ pub type Decoder {
 } where size <= buffer.size
 
 pub fn Decoder.new() -> Decoder {
-  Decoder { buffer: List.filled(128 + short_ending, u8(0)), size: 0, shared: 0 }
+  // This is room for a short ending after any shared size that takes one byte, which is all that
+  // the short copy in `advance` needs.
+  Decoder { buffer: List.filled(varint_base + short_ending, u8(0)), size: 0, shared: 0 }
 }
 
 pub fn Decoder.entry(self) -> [u8] { @buffer[..@size] }
@@ -91,7 +99,9 @@ internal inline fn Decoder.advance(edit self, records: [u8], start: Size) -> Siz
   if start + 2 + short_ending <= records.size {
     shared = Int(records[start])
     ending_size = Int(records[start + 1])
-    if shared < 128 and ending_size <= short_ending and shared + short_ending <= @buffer.size {
+    if shared < varint_base
+        and ending_size <= short_ending
+        and shared + short_ending <= @buffer.size {
       @buffer[shared..shared + short_ending].copy_from(records[start + 2..start + 2 + short_ending])
       @size = shared + ending_size
       @shared = shared
@@ -122,11 +132,12 @@ pub spec fn encoding(shared: Int, ending: [u8]) -> [u8] {
 
 pub spec data Parsed { shared: Int, ending: List<u8>, end: Int }
 
+// The record at `start`. No entry is longer than `Size.max_items()`, so no record shares more.
 pub spec fn parse(records: [u8], start: Int) -> Parsed? {
   opaque
 
   claim if result is some(parsed) {
-    0 <= start < parsed.end <= records.size and 0 <= parsed.shared <= 1 << 48
+    0 <= start < parsed.end <= records.size and 0 <= parsed.shared <= Size.max_items()
   }
 
   if not (0 <= start <= records.size) { return none }
@@ -134,6 +145,9 @@ pub spec fn parse(records: [u8], start: Int) -> Parsed? {
   third = second + leb128.end(records[second..], 0)
   shared = Int(leb128.first(records[start..]))
   end = third + Int(leb128.first(records[second..]))
-  if second == start or third == second or shared > 1 << 48 or end > records.size { return none }
+  if second == start or third == second or shared > Size.max_items() or end > records.size {
+    return none
+  }
+
   Parsed { shared, ending: records[third..end], end }
 }

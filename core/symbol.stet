@@ -83,6 +83,8 @@ pub Char is Symbol {
   fn from_code(code: u64) -> Char { Char.of(u32(code)) else panic("the code came from a Char") }
 }
 
+// `as_symbols`, in prefixlist.stet, undoes this.
+//
 // A mistake in a user's own Symbol would make entries come back wrong, so it's caught here.
 pub fn encode<T: Symbol>(symbols: [T]) -> List<u8> {
   claim result == encoding(symbols) and are_storable(symbols)

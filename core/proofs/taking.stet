@@ -49,7 +49,9 @@ proof fn total_grows(entries: [[u8]], is_restart: [Bool], fewer: Int, count: Int
 
 // `is_smallest` only speaks of placements that a real list could hold.
 proof fn none_is_smaller(entries: [[u8]], best: [Bool], other: [Bool], limit: Int) {
-  require is_smallest(entries, best, limit), respects(entries, other, limit), other.size <= 1 << 48
+  require is_smallest(entries, best, limit),
+    respects(entries, other, limit),
+    other.size <= Size.max_items()
 
   claim best.size == entries.size
   claim total_size(entries, best, entries.size) <= total_size(entries, other, entries.size)
