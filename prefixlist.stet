@@ -7,8 +7,8 @@
 pub module
 
 import ./core/byte_list { are_indexes_of, is_first_longest, is_in_order, respects, total_size }
-import ./core/record { decoded_bytes }
 import ./core/layout
+import ./core/record { decoded_bytes }
 import ./core/symbol
 import ./core/text
 

@@ -59,12 +59,13 @@ pub fn ByteList.new(entries: [[u8]], work_limit: Size) -> ByteList fails LimitTo
   }
 }
 
-// Stet can't prove the claims of a list in a constant if its code reaches vector instructions, as
-// `common_prefix` does, from a function with a plain `require`. `List.filled_by` has one.
+// The size of each entry's record, both in full and as a change from the entry before it.
 fn measure_records(entries: [[u8]]) -> List<RecordSizes> {
   claim are_sizes_of(entries, result)
   claim never panics
 
+  // This can't use `List.filled_by`, which has a plain `require`. Stet can't prove the claims of a
+  // list in a constant if such a function reaches vector instructions, as `common_prefix` does.
   var sizes = List<RecordSizes>()
   sizes.reserve_exact(entries.size)
   for index, entry in entries {

@@ -2,9 +2,9 @@
 // keeps. Each job has a part of its own, and definitions.stet has the terms that the claims use.
 
 import ./comparison { Position, compare, compared_bytes, is_common_size, position_of }
+import ./layout { Contents, LoadError }
 import ./placement { Placer, Planner, RecordSizes }
 import ./record { Decoder, Record, decoded_bytes }
-import ./layout { Contents, LoadError }
 
 part building, lookup, iterating, searching, saving, taking, change, writer, definitions
 part proofs/byte_list, proofs/sizes, proofs/searching, proofs/saving, proofs/taking

@@ -32,7 +32,7 @@ fn record_sizes(shared: Size, size: Size) -> RecordSizes {
   claim never panics
 
   RecordSizes {
-    full: record.stored_size(0, size),
-    change: record.stored_size(shared, size - shared),
+    full: record.written_size(0, size),
+    change: record.written_size(shared, size - shared),
   }
 }

@@ -1,5 +1,6 @@
-// Compares an entry with the prefix that's being searched for. A search does all of its comparing
-// here, so that a claim can count it.
+// Compares some bytes with a prefix that they may begin with. A search compares entries with the
+// prefix that it was given. Loading and taking a part compare each entry with the one before it,
+// which then stands as the prefix. All their comparing is done here, so that a claim can count it.
 
 // Where an entry sorts, next to the entries that begin with the prefix.
 pub type Position = before | among | after

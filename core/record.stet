@@ -19,7 +19,8 @@ pub spec fn size_of(shared: Int, ending_size: Int) -> Int {
   leb128.encoding(shared).size + leb128.encoding(ending_size).size + ending_size
 }
 
-pub fn stored_size(shared: Size, ending_size: Size) -> Int {
+// The bytes that `write` would add for such a record.
+pub fn written_size(shared: Size, ending_size: Size) -> Int {
   claim result == size_of(shared, ending_size)
 
   varint_size(shared) + varint_size(ending_size) + ending_size

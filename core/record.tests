@@ -19,14 +19,14 @@ test "a record reads back, whatever is around it" (
   record = written(shared, ending)
   records = before + record + after
   expect read(records, before.size) == Record { shared, ending, end: before.size + record.size }
-  expect record.size == stored_size(shared, ending.size)
+  expect record.size == written_size(shared, ending.size)
 }
 
 test "the sizes at which a varint grows" {
   shared = each(0, 127, 128, 16_383, 16_384, 1 << 56)
   ending = List.filled(each(0, 127, 128, 16_383, 16_384), u8(0xff))
   record = written(shared, ending)
-  expect record.size == stored_size(shared, ending.size)
+  expect record.size == written_size(shared, ending.size)
   expect read(record, 0) == Record { shared, ending, end: record.size }
 }
 

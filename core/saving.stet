@@ -102,6 +102,7 @@ data Findings { restarts: List<Restart>, is_sorted: Bool, least_size: i128 }
 
 // Returns none unless the records are just what a build would write for these restart points, and
 // each lookup is within the limit. It makes one pass, with only one entry in full at a time.
+// It needs no Writer, since records that pass are kept as they are.
 fn check_records(
   contents: Contents,
   entries: ProofOnly<List<List<u8>>>,
@@ -206,7 +207,7 @@ inline fn check_record(
   }
 
   found = try record.read(records, offset)
-  if found.end - offset != record.stored_size(found.shared, found.ending.size) { return none }
+  if found.end - offset != record.written_size(found.shared, found.ending.size) { return none }
   proof record.is_as_written(records, offset)
 
   if found.shared > previous.size { return none }
