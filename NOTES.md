@@ -31,4 +31,3 @@
 - A user's symbol type is never one of the package's own types, even if it takes the same name.
 - The time and memory of loading never grow with a count that the bytes claim. They stay in
   proportion to the bytes themselves, and about 20 times their size counts as in proportion.
-- The package's failures and ranges needn't pass to programs in other languages.

@@ -1,7 +1,18 @@
 # prefixlist
-A frozen list of strings or symbol sequences, for long lists of paths, addresses or words. Each entry is stored as the length that it shares with the one before, and a new ending. Some are *restart points*, which are written in full. You give a limit on the work of a lookup, and the restart points are placed to make the smallest list that respects it.
+This Stet package keeps a long list of paths, addresses or words in little memory. You build the list once, and can't change it afterward. You can then read an entry by its index, iterate from anywhere, and, if the entries are sorted, find those that begin with a prefix. You can also save the list as bytes, or take a part of it. Its entries can be text, bytes or sequences of symbols, such as numbers.
 
-Add it to your program with `stet add PATH/TO/THIS/FOLDER local/prefixlist`.
+Each entry is stored as a *record*, which has the length that it shares with the one before, and a new ending. Some entries are *restart points*, which are written in full. A lookup decodes from the restart point before its entry, and the bytes that it goes through are its *work*. You give a limit on that work, and the package places the restart points to make the smallest list that respects it.
+
+## Getting started
+Make a program, and add this package to it. Put the path of this folder in the last command.
+
+```sh
+stet new words tool empty
+cd words
+stet add PATH/TO/THIS/FOLDER local/prefixlist
+```
+
+Replace src/main.stet with this, which builds a list, reads one entry, and searches for a prefix.
 
 ```stet
 import local/prefixlist { StringList }
@@ -15,7 +26,51 @@ fn main() {
 }
 ```
 
-demo/main.stet is a longer example.
+Then run it. It prints "cat", "car", "card" and "care", each on its own line.
+
+```sh
+stet run
+```
+
+Each example below is a whole src/main.stet too, and its comments show what it prints. For a longer one, run `stet run demo/main.stet` in this folder.
+
+## What's proved and what's only tested
+Stet proves the following for every input. It holds of a `StringList`, a `ByteList`, and a `SymbolList` of any of the nine built-in symbol types, which are u8, u16, u32, u64, i8, i16, i32, Int and Char. The sections after this one describe each call.
+- **Entries.** `get` returns exactly the entry that was given at that index, or none outside the list. An iterator gives exactly the entries of its range, in order.
+- **Work.** The bytes that `get` really decodes are within the limit, and are what `lookup_work` says. Starting an iteration and taking its first entry is within the limit too, and each entry after that decodes one record.
+- **Size.** No other placement of restart points within the limit makes the list smaller. `stored_size` and `restart_points` describe the placement that was chosen.
+- **Refusal.** A build is refused only if no placement meets the limit, which is exactly when some entry's full record is over it. `LimitTooLow` names the first of the longest entries, and the lowest limit that works.
+- **Search.** It returns just the entries that begin with the prefix, and an empty range is where its prefix would go. It's refused, and `is_sorted` is false, exactly when the entries weren't in order.
+- **A search's cost.** It looks at no more restart points than two binary searches do, and otherwise decodes at most twice the limit. The bytes that it compares are at most twice the limit, plus one more than the prefix's size for each step that those searches could take.
+- **Saving and loading.** The bytes that a list saves always load, as a list that's the same in every way. Any bytes that load are just what the loaded list saves as, and everything above about entries, work, size and search holds of that list too.
+- **Parts.** A part has exactly the entries of its range, in order, and the same limit. Everything above about entries, work, size, search and saving holds of it too. The compiler doesn't let the call change the first list.
+- **A part's cost.** Add the stored bytes that the range covers to the work of looking up its first entry. The part is at most 16 bytes larger than that sum. Taking it decodes at most twice the sum, and compares at most twice the sum.
+- **Panics.** Building, `get`, iterating or taking a part within the list, searching, saving and loading never panic, whatever the bytes.
+
+The proofs stop short in four ways:
+- They count only the bytes that are decoded or compared. They don't count finding a lookup's restart point, copying out the entry that's returned, or the extra look that `part` takes at each record's lengths.
+- The bounds on comparing, and on the restart points that a search looks at, are proved only for `ByteList`. The other two lists pass their searches and parts to one.
+- Any call can still run out of memory.
+- A `must` line in your program doesn't use these proofs. `must not panic` refuses the calls that read a list, and `must only panic explicitly` asks you to check a search's range before you iterate over it. A `claim never panics` on your own function does use them.
+
+Some things are only tested:
+- Tests check that `stored_size` is the memory that the list really holds. test/memory.stet compares it with the runtime's count, to within 32 KB on lists of a few MB.
+- Tests check that a build takes linear time, and that a read does no other work that grows with the list, such as a scan of the restart points. test/scaling.stet gives a `StringList` a limit on CPU time for each, which would only catch a gross slowdown.
+- A `SymbolList` of a type of your own is only tested. To have it proved, put a claim on a function of yours that uses the list, as proved.stet does.
+- The time and memory of saving and loading are only tested. test/scaling.stet loads entries that are over 10^12 bytes in full, and test/memory.stet holds ordinary loads of a few MB to three times their stored size.
+- So are the time and memory of taking a part, and that it keeps none of the first list's memory. test/scaling.stet takes parts that are over 10^12 bytes in full, and test/memory.stet holds parts of a few MB to the memory that "Taking a part" describes.
+- Tests check that the saved bytes have the layout and the size that this page gives. They have a second writer that follows this page.
+- Tests check that a part has the very placement that a build would choose, among those that are equally small.
+- Tests check the width of each built-in symbol type, that each kind of list is saved under a name of its own, which reason a refusal to load gives, and the wording of the failures.
+- Scripts check that programs which import the package are released. Those in test/ release this page's examples and others, and slow/mixes.sh tries `claim never panics` on about 200 mixes of calls.
+
+The tests also compare short lists with a model that tries every placement, and lists of a million entries with plain ones. The figures in this page's tables were measured by hand. To run the proofs and the tests yourself, run `stet prove --thorough` and then `stet test --thorough --scripts` in this folder.
+
+Four rules are checked at run time, and the call panics if one is broken:
+- Each symbol that's stored or searched for has to come back. So its type's width is from 1 to 8, its code fits that width, and `from_code` undoes its code.
+- Each symbol that's saved has a code that its type's `has_code` accepts, since the bytes wouldn't load otherwise.
+- The range of an iterator or a part is within the list.
+- The work limit is a `Size`, from 0 to 2^56. For no limit, pass `1 << 56`.
 
 ## Calls
 `StringList` holds text, `ByteList` holds byte strings, and `SymbolList<T>` holds sequences of symbols. All three have the same calls. A `ByteList` takes its entries as slices, so pass a `List<List<u8>>` as `entries.map(entry => entry[..])`.
@@ -32,7 +87,9 @@ demo/main.stet is a longer example.
 | `save()` | The list as bytes. They're at most 64 more than `stored_size()`, plus the name of your own symbol type. |
 | `load(bytes)` | The list that was saved, as in `StringList.load(bytes)`. Fails with a `LoadError`. |
 
-Text is in order when its bytes are, which is how `sorted()` leaves it. So "Z" comes before "a".
+Text is in order when its UTF-8 bytes are, which is how `sorted()` leaves it. So "Z" comes before "a".
+
+The package is for programs in Stet. If you export your own functions to another language, such as Python, they may not be able to pass on its failures or an `IndexRange`, so use types of your own there.
 
 ## Work and size
 An entry's record is two lengths and its ending. A length takes one byte up to 127, two up to 16,383, and so on.
@@ -91,6 +148,13 @@ fn main() {
 }
 ```
 
+A new program may not use any file, so Stet refuses this one until you allow words.list. The first of these commands adds that file to your package.stet.
+
+```sh
+stet needs --fix
+stet run
+```
+
 A loaded list gives every answer that the saved one did, and saves as the same bytes. The same entries and limit save as the same bytes on any machine.
 
 The bytes may be damaged, or made by anyone. Loading checks every rule of a built list, and fails with the first of these `LoadError`s that applies:
@@ -104,7 +168,7 @@ The bytes may be damaged, or made by anyone. Loading checks every rule of a buil
 
 The checksum only catches accidents. Someone who can change the bytes can give you a different valid list. It has the limit that its bytes give, however high, so check `work_limit` if you don't trust them.
 
-Neither call holds all the entries in full, so time and memory grow only with the saved bytes. These are the five million entries from above, timed by bench/main.stet. The peak is the resident memory of a program that reads the file and loads it, so it includes the given bytes.
+Neither call holds all the entries in full, so time and memory grow only with the saved bytes. Ordinary bytes take about twice their size to load, but bytes that were made to be costly can take about 20 times. These are the five million entries from above, timed by bench/main.stet. The peak is the resident memory of a program that reads the file and loads it, so it includes the given bytes.
 
 | Entries | Limit | Stored | Saved | Build | `save` | `load` | Peak while loading |
 |-|-:|-:|-:|-:|-:|-:|-:|
@@ -149,7 +213,7 @@ fn main() {
 ```
 
 ## Taking a part
-`part` makes a range into a list of its own, of the same kind and with the same work limit. This saves just the paths under one folder. If your package.stet limits the files that you may use, `stet needs --fix` adds this one.
+`part` makes a range into a list of its own, of the same kind and with the same work limit. This saves just the paths under one folder.
 
 ```stet
 import io
@@ -163,6 +227,13 @@ fn main() {
   photos = StringList.load(io.read("photos.list"))
   for path in photos.iter() { Console.print(path) }  // /photos/b.jpg, /photos/c.jpg
 }
+```
+
+It writes a file too, so allow that before you run it.
+
+```sh
+stet needs --fix
+stet run
 ```
 
 A part is the list that `new` would make of those entries, so its restart points are placed afresh. It can be searched if its own entries are sorted, even when the whole list's aren't. It shares no memory with the first list, which is left as it was.
@@ -187,7 +258,7 @@ If it has a claim or a `must` line, or calls another package's function that has
 - **A constant can't hold a list that comes from `part`,** or that a function of yours with a `require` builds or loads. So keep that list's saved bytes in one constant, and load them in another.
 - **A function that claims never to panic can't name a constant that panics if its load fails,** since Stet doesn't look at the bytes. So pass the list to the function.
 
-This goes round all three:
+This program goes round all three limits.
 
 ```stet
 import local/prefixlist { SavedSymbol, StringList, Symbol, SymbolList }
@@ -268,43 +339,3 @@ For example, the text entries "a" and "a" at limit 256 are:
 00 01 61  01 00                         the two records
 74 17 C1 20                             the checksum
 ```
-
-## What's proved
-For a `ByteList`, a `StringList`, and a `SymbolList` of any of the nine types above:
-- **Entries.** `get` returns exactly the entry that was given at that index, or none outside the list. An iterator gives exactly the entries of its range, in order.
-- **Work.** The bytes that `get` really decodes are within the limit, and are what `lookup_work` says. Starting an iteration and taking its first entry is within the limit too, and each entry after that decodes one record.
-- **Size.** No other placement of restart points within the limit makes the list smaller. `stored_size` and `restart_points` describe the placement that was chosen.
-- **Refusal.** A build is refused only if no placement meets the limit, which is exactly when some entry's full record is over it. `LimitTooLow` names the first of the longest entries, and the lowest limit that works.
-- **Search.** It returns just the entries that begin with the prefix, and an empty range is where its prefix would go. It's refused, and `is_sorted` is false, exactly when the entries weren't in order.
-- **A search's cost.** It looks at no more restart points than two binary searches do, and otherwise decodes at most twice the limit. The bytes that it compares are at most twice the limit, plus one more than the prefix's size for each step that those searches could take.
-- **Saving and loading.** The bytes that a list saves always load, as a list that's the same in every way. Any bytes that load are just what the loaded list saves as, and everything above about entries, work, size and search holds of that list too.
-- **Parts.** A part has exactly the entries of its range, in order, and the same limit. Everything above about entries, work, size, search and saving holds of it too. The compiler doesn't let the call change the first list.
-- **A part's cost.** Add the stored bytes that the range covers to the work of looking up its first entry. The part is at most 16 bytes larger than that sum. Taking it decodes at most twice the sum, and compares at most twice the sum.
-- **Panics.** Building, `get`, iterating or taking a part within the list, searching, saving and loading never panic, whatever the bytes.
-
-Where the proofs stop:
-- They count only the bytes that are decoded or compared. They don't count finding a lookup's restart point, copying out the entry that's returned, or the extra look that `part` takes at each record's lengths.
-- The bounds on comparing, and on the restart points that a search looks at, are proved only for `ByteList`. The other two lists pass their searches and parts to one.
-- Any call can still run out of memory.
-- A `must` line in your program doesn't use these proofs. `must not panic` refuses the calls that read a list, and `must only panic explicitly` asks you to check a search's range before you iterate over it. A `claim never panics` on your own function does use them.
-
-These are only tested:
-- That `stored_size` is the memory that the list really holds. test/memory.stet compares it with the runtime's count, to within 32 KB on lists of a few MB.
-- That a build takes linear time, and that a read does no other work that grows with the list, such as a scan of the restart points. test/scaling.stet gives a `StringList` a limit on CPU time for each, which would only catch a gross slowdown.
-- A `SymbolList` of a type of your own. To have it proved, put a claim on a function of yours that uses the list, as proved.stet does.
-- The width of each of the nine symbol types.
-- Which reason a refusal to load gives, and that each kind has a name of its own.
-- That the saved bytes are laid out as this page says, and their size. The tests have a second writer that follows this page.
-- The time and memory of saving and loading. test/scaling.stet loads entries that are over 10^12 bytes in full, and test/memory.stet holds ordinary loads of a few MB to three times their stored size. The peaks above were measured by hand. Bytes that were made to be costly can take about 20 times their size to load.
-- That a part has the very placement that a build would choose, among those that are equally small.
-- The time and memory of taking a part, and that it keeps none of the first list's memory. test/scaling.stet takes parts that are over 10^12 bytes in full, and test/memory.stet holds parts of a few MB to the memory that's described above. The table's figures were measured by hand.
-- That programs which import the package are released. Scripts in test/ release this page's examples and others, and slow/mixes.sh tries `claim never panics` on about 200 mixes of calls.
-- The wording of the failures.
-
-The tests also compare short lists with a model that tries every placement, and lists of a million entries with plain ones.
-
-These are checked at run time, and the call panics if one fails:
-- Each symbol that's stored or searched for: its type's width is from 1 to 8, its code fits that width, and `from_code` gives it back.
-- Each symbol that's saved: its type's `has_code` accepts its code, since the bytes wouldn't load otherwise.
-- The range of an iterator or a part is within the list.
-- The work limit is a `Size`, from 0 to 2^56. For no limit, pass `1 << 56`.

@@ -2,16 +2,45 @@
 # Tries the examples in README.md, as a user who copies them would.
 . test/support/importer.sh
 
-awk '/^```/ { file = "" } file { print > file } /^```stet/ { file = "example" ++count }' \
-  "$package/README.md"
+# Each example goes in a file, and so do the commands that follow it. Those before the first example
+# make the user's project.
+awk '
+  /^```/ { file = "" }
+  file { print > file }
+  /^```stet/ { file = "example" ++count }
+  /^```sh/ { file = "commands" (count + 0) }
+' "$package/README.md"
 
-cp package.stet no_limits
-for example in example*; do
-  cp "$example" src/main.stet
-  { stet needs src/main.stet --fix && stet release && out/main; } > log 2>&1 ||
-    report "README.md's $example should be released and run"
-  cp no_limits package.stet
-done
+# Takes an example's number and the lines that it should print. It's run as shown, in a new project,
+# and then released. An example with no commands of its own is run as the first one is.
+try_example() {
+  example=example$1 commands=commands$1
+  [ -f "$commands" ] || commands=commands1
+  shift
+  printf '%s\n' "$@" > expected
+  rm -rf words
+  (
+    eval "$(sed 's|PATH/TO/THIS/FOLDER|"$package"|' commands0)" &&
+      cp "../$example" src/main.stet &&
+      sh -e "../$commands" > shown &&
+      grep -v '^package.stet:' shown | diff ../expected - &&
+      stet release &&
+      out/main > released &&
+      diff ../expected released
+  ) > log 2>&1 || report "README.md's $example should run as shown, and be released"
+  tried=$((tried + 1))
+}
+
+tried=0
+try_example 1 cat car card care
+try_example 2 '[[left], [left, forward]]'
+try_example 3 'cat, within 256'
+try_example 4 '[[left, forward], [right]]'
+try_example 5 /photos/b.jpg /photos/c.jpg
+try_example 6 2 FR
+ls example* > log
+[ "$(wc -l < log)" -eq $tried ] || report "Each of README.md's examples should be tried"
+rm -rf words
 
 move=$(sed '/^fn main/,$d' "$(grep -l 'Move is Symbol, SavedSymbol' example*)")
 
