@@ -82,6 +82,7 @@ fn write_records(entries: [[u8]], is_restart: [Bool]) -> Writer {
 
   var writer = Writer {}
   for index, entry in entries {
+    // The entries before this one have been written.
     invariant writer.has_written(entries, is_restart, index)
 
     if is_restart[index] {

@@ -18,6 +18,7 @@ inline fn change_of(found: Record, previous: [u8]) -> Change {
   claim compared_bytes() <= found.ending.size + 1
   claim never panics
 
+  // The kept bytes match, so the ending alone settles the order.
   proof comparison.resumes(entry, previous, found.shared)
   rest = compare(found.ending, previous[found.shared..])
   Change { shared: found.shared + rest.matched, is_in_order: rest.position is not :before }

@@ -102,6 +102,7 @@ fn read_contents(body: [u8], table_at: Size) -> Contents? {
   var restart_points = List<Size>()
   restart_points.reserve_exact(restart_count)
   for row in 0..restart_count {
+    // Each row gives one restart point.
     invariant restart_points.size == row
 
     restart_points.push(try read_size(body, table_at + 8 * row))

@@ -203,6 +203,7 @@ inline fn check_record(
       and parsed.ending == entry[kept..]
       and parsed.end == offset + record.size_of(kept, entry.size - kept)
   } by {
+    // That's so whatever bytes are around it.
     record.reads_back(records, offset, kept, entry[kept..])
   }
 

@@ -97,6 +97,8 @@ fn ByteList.count_restarts_while(self, prefix: [u8], passes: pure fn(Position) -
   var low = 0, high = @restarts.size
   while low < high {
     decreases high - low
+
+    // The answer is always from `low` to `high`.
     invariant 0 <= low <= high <= @restarts.size
     invariant ByteList.entry_in_full.calls.size + halvings(high - low) <= halvings(@restarts.size)
     invariant compared_bytes() <= ByteList.entry_in_full.calls.size * (prefix.size + 1)

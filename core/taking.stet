@@ -59,6 +59,8 @@ fn ByteList.plan_part(self, start: Size, end: Size) -> Plan {
     invariant identical(run.list, self) and run.index == start + index and run.end == end
     invariant decoded_bytes() + @covered(run.index, end) <= @reach(start, end)
     invariant index == 0 or run.decoder.entry() == entries[index - 1]
+
+    // Only the part's own entries decide whether it's sorted.
     invariant is_sorted == is_in_order(entries[..index])
     invariant placer.planner.is_at(sizes, @work_limit, restart_size, index)
 

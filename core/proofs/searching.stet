@@ -6,6 +6,7 @@ proof fn prefix_sorts_first(entry: [u8], prefix: [u8]) {
 
   claim not entry.less(prefix)
 
+  // They agree as far as the prefix goes, and it has nothing after that.
   less_past(entry, prefix, prefix.size)
 }
 
@@ -43,6 +44,7 @@ proof fn range_is_exact(entries: [[u8]], prefix: [u8], start: Int, end: Int) {
   }
 
   prove every i in 0..entries.size { entries[i].less(prefix) == (i < start) } by {
+    // The two entries that meet at `start` settle it for all those on their side.
     if i < start { all_in_order(entries, i, start - 1) } else { all_in_order(entries, start, i) }
   }
 
@@ -52,12 +54,15 @@ proof fn range_is_exact(entries: [[u8]], prefix: [u8], start: Int, end: Int) {
       // A match isn't before `start`. If it were past `end`, the entry there would match too.
       prefix_sorts_first(entries[i], prefix)
       if i >= end {
+        // That entry lies between the prefix and this match.
         all_in_order(entries, end, i)
         matches_are_adjacent(prefix, entries[end], entries[i])
       }
     } else if start <= i < end {
       // It lies between the prefix and the last match.
       all_in_order(entries, i, end - 1)
+
+      // So it matches too.
       matches_are_adjacent(prefix, entries[i], entries[end - 1])
     }
   }

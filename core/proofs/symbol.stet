@@ -43,6 +43,7 @@ proof fn codes_compare_as_bytes(a: [u64], b: [u64], width: Int) {
     if a[0] == b[0] {
       codes_compare_as_bytes(a[1..], b[1..], width)
     } else {
+      // The first codes differ, so their bytes settle the order.
       less_before(packed(a, width), packed(b, width), width)
     }
   }

@@ -72,8 +72,12 @@ proof fn best_is_no_larger(list: ByteList, start: Int, end: Int, best: [Bool]) {
 
   inherited_costs(list, start, end, end - start)
   none_is_smaller(list.entries[start..end], best, inherited(list, start, end), list.work_limit)
+
+  // Neither the part nor what the range covers has a negative size.
   total_grows(list.entries[start..end], best, 0, end - start)
   total_grows(list.entries, list.is_restart, start, end)
+
+  // The entries after the range only add to the list's size.
   total_grows(list.entries, list.is_restart, end, list.size)
   if start < end { work_is_stored(list, start) }
 }
