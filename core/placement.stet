@@ -69,7 +69,7 @@ internal fn choose_restarts(sizes: [RecordSizes], work_limit: Int, overhead: Siz
 
   var placer = Placer.new(sizes.size, work_limit, overhead, proof_only(sizes))
   for index, size in sizes {
-    invariant placer.planner.is_at(sizes, work_limit, overhead, index)
+    invariant placer.is_at(sizes, work_limit, overhead, index)
 
     placer.add(size)
   }
@@ -233,7 +233,19 @@ pub type Placer {
   // What the planner answered for each entry so far.
   last_restarts: List<Size>,
 }
-  claim @last_restarts == @planner.last
+
+// Whether it has been given the first `count` entries of this list, and has kept every answer.
+// That last part isn't a claim of the type's, and `add` has no claims, since with them an importer
+// can't show that taking a part returns. test/never_panics.sh checks this.
+pub spec fn Placer.is_at(
+  self,
+  sizes: [RecordSizes],
+  work_limit: Int,
+  overhead: Int,
+  count: Int,
+) -> Bool {
+  @planner.is_at(sizes, work_limit, overhead, count) and @last_restarts == @planner.last
+}
 
 // Sets aside room for `count` entries.
 internal fn Placer.new(
@@ -244,7 +256,7 @@ internal fn Placer.new(
 ) -> Placer {
   proved require is_consistent(sizes)
 
-  claim result.planner.is_at(sizes, work_limit, overhead, 0)
+  claim result.is_at(sizes, work_limit, overhead, 0)
 
   var last_restarts = List<Size>()
   last_restarts.reserve_exact(count)
@@ -254,16 +266,12 @@ internal fn Placer.new(
 internal inline fn Placer.add(edit self, size: RecordSizes) {
   proved require @planner.is_next(size)
 
-  spec before = old @planner
-  claim @planner.is_at(before.sizes, before.work_limit, before.overhead, before.count + 1)
-  claim never panics
-
   @last_restarts.push(@planner.add(size))
 }
 
 // Whether each entry is a restart point of the smallest list, once it has been given all of them.
 internal fn Placer.best_restarts(self) -> List<Bool> {
-  proved require @planner.count == @planner.sizes.size
+  proved require @planner.count == @planner.sizes.size and @last_restarts == @planner.last
 
   spec sizes = @planner.sizes
   spec limit = @planner.work_limit

@@ -62,7 +62,7 @@ fn ByteList.plan_part(self, start: Size, end: Size) -> Plan {
 
     // Only the part's own entries decide whether it's sorted.
     invariant is_sorted == is_in_order(entries[..index])
-    invariant placer.planner.is_at(sizes, @work_limit, restart_size, index)
+    invariant placer.is_at(sizes, @work_limit, restart_size, index)
 
     proof fits_in_full(self, run.index)
     change = run.next_change()

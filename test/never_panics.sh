@@ -44,6 +44,18 @@ fn whole(bytes: [u8]) -> StringList {
 fn main() { Console.print("{whole(StringList.new($five, 256).save()).size}") }
 END
 
+expect_released "A part, which is claimed to end" 5 <<END
+import local/prefixlist { StringList }
+
+fn whole(list: StringList) -> StringList {
+  claim terminates
+
+  list.part(0, list.size)
+}
+
+fn main() { Console.print("{whole(StringList.new($five, 256)).size}") }
+END
+
 expect_released "A search, a part and a save of constants" "71 71" <<END
 import local/prefixlist { StringList }
 
