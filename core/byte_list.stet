@@ -3,6 +3,7 @@
 
 import ./comparison { Position, compare, compared_bytes, is_common_size, position_of }
 import ./layout { Contents, LoadError }
+import ./limits { max_items }
 import ./placement { Placer, Planner, RecordSizes }
 import ./record { Decoder, Record, decoded_bytes }
 
@@ -30,9 +31,8 @@ pub type ByteList {
   pub readonly is_restart: ProofOnly<List<Bool>>,
 }
   claim @entries.size == @size and respects(@entries, @is_restart, @work_limit)
-  // No real list or string has more than `Size.max_items()` items, but a proof's lists have no
-  // limit. So proofs carry that bound around, to show that a sum of sizes is still a Size.
-  claim @size <= Size.max_items() and every entry in @entries { entry.size <= Size.max_items() }
+  // These hold of any real list, but a proof's lists have no limit.
+  claim @size <= max_items and every entry in @entries { entry.size <= max_items }
   claim @is_sorted == is_in_order(@entries)
   claim @records == encoded(@entries, @is_restart, @size)
   claim are_restarts(@entries, @is_restart, @restarts, @size)

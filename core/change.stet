@@ -26,7 +26,7 @@ inline fn change_of(found: Record, previous: [u8]) -> Change {
 
 // What the planner needs to know of an entry of `size` bytes that could share the first `shared`.
 fn record_sizes(shared: Size, size: Size) -> RecordSizes {
-  require shared <= size <= Size.max_items()
+  require shared <= size <= max_items
 
   claim result.full == record.size_of(0, size)
   claim result.change == record.size_of(shared, size - shared)

@@ -2,6 +2,7 @@
 // and doesn't look at what they hold.
 
 import crc
+import ./limits { largest_size }
 
 part proofs/layout
 
@@ -112,7 +113,7 @@ fn read_contents(body: [u8], table_at: Size) -> Contents? {
 }
 
 fn read_size(bytes: [u8], at: Size) -> Size? {
-  claim (result is not none) == (at + 8 <= bytes.size and number_at(bytes, at) <= Size.largest())
+  claim (result is not none) == (at + 8 <= bytes.size and number_at(bytes, at) <= largest_size)
   claim if result is some(number) { number == number_at(bytes, at) }
 
   Size.of(try bytes.be64(at))

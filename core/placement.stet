@@ -3,6 +3,8 @@
 // Restarting only when the limit forces it isn't enough. A restart costs the bytes that its entry
 // would have shared, so an earlier one, where little is shared, is often cheaper.
 
+import ./limits { largest_size, max_items }
+
 part proofs/placement
 
 // The size of an entry's record when it's written in full, and as a change from the entry before.
@@ -79,7 +81,7 @@ internal fn choose_restarts(sizes: [RecordSizes], work_limit: Int, overhead: Siz
 
 // More than a restart point can add to a list's size, or take from it. It adds its full record and
 // the overhead, less the record that it replaces, and each of those is a Size.
-const max_added_size = 4 * Size.largest()
+const max_added_size = 4 * largest_size
 
 // Works out the smallest size of a list, one entry at a time. It only keeps the entries that could
 // still be the last restart point.
@@ -118,7 +120,7 @@ pub spec fn Planner.is_at(
 
 // Whether these are the sizes of its next entry, and that entry is within the limit in full.
 spec fn Planner.is_next(self, size: RecordSizes) -> Bool {
-  @count < @sizes.size <= Size.largest() and size == @sizes[@count] and size.full <= @work_limit
+  @count < @sizes.size <= largest_size and size == @sizes[@count] and size.full <= @work_limit
 }
 
 internal fn Planner.new(
@@ -207,7 +209,7 @@ internal inline fn Planner.add(edit self, size: RecordSizes) -> Size {
 
 // The size of the smallest list, once it has been given all of the entries.
 internal fn Planner.least_size(self) -> i128 {
-  proved require @count == @sizes.size <= Size.max_items()
+  proved require @count == @sizes.size <= max_items
 
   claim every other: List<Bool> {
     if respects(@sizes, other, @work_limit) {

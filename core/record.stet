@@ -3,6 +3,7 @@
 // that shares nothing holds its entry in full.
 
 import leb128
+import ./limits { max_items }
 
 part proofs/record
 
@@ -56,9 +57,7 @@ pub fn read(records: [u8], start: Size) -> Record? {
       and found.end == parsed.end
   }
 
-  claim if result is some(found) and found.shared <= Size.max_items() {
-    parse(records, start) is not none
-  }
+  claim if result is some(found) and found.shared <= max_items { parse(records, start) is not none }
 
   var at: Int = start
   shared = try Size.of(try leb128.read(records, edit at))
@@ -133,12 +132,12 @@ pub spec fn encoding(shared: Int, ending: [u8]) -> [u8] {
 
 pub spec data Parsed { shared: Int, ending: List<u8>, end: Int }
 
-// The record at `start`. No entry is longer than `Size.max_items()`, so no record shares more.
+// The record at `start`. No entry is longer than `max_items`, so no record shares more.
 pub spec fn parse(records: [u8], start: Int) -> Parsed? {
   opaque
 
   claim if result is some(parsed) {
-    0 <= start < parsed.end <= records.size and 0 <= parsed.shared <= Size.max_items()
+    0 <= start < parsed.end <= records.size and 0 <= parsed.shared <= max_items
   }
 
   if not (0 <= start <= records.size) { return none }
@@ -146,9 +145,6 @@ pub spec fn parse(records: [u8], start: Int) -> Parsed? {
   third = second + leb128.end(records[second..], 0)
   shared = Int(leb128.first(records[start..]))
   end = third + Int(leb128.first(records[second..]))
-  if second == start or third == second or shared > Size.max_items() or end > records.size {
-    return none
-  }
-
+  if second == start or third == second or shared > max_items or end > records.size { return none }
   Parsed { shared, ending: records[third..end], end }
 }

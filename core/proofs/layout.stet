@@ -7,7 +7,7 @@ proof fn table_rows(points: [Size]) {
 }
 
 proof fn layout_holds(kind: [u8], contents: Contents) {
-  require kind.size <= Size.largest()
+  require kind.size <= largest_size
 
   claim holds(bytes_of(kind, contents), kind, contents)
 
@@ -34,7 +34,7 @@ proof fn same_number(bytes: [u8], at: Int, size: Int) {
 
 // There's only one way to save any contents.
 pub proof fn only_layout_holds(bytes: [u8], kind: [u8], contents: Contents) {
-  require kind.size <= Size.largest()
+  require kind.size <= largest_size
 
   claim holds(bytes, kind, contents) == (bytes == bytes_of(kind, contents))
 

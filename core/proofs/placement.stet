@@ -7,7 +7,7 @@ part of placement
 spec fn changes(sizes: [RecordSizes], count: Int) -> Int {
   require 0 <= count <= sizes.size
 
-  claim 0 <= result <= count * Size.largest()
+  claim 0 <= result <= count * largest_size
 
   if count == 0 { 0 } else { changes(sizes, count - 1) + sizes[count - 1].change }
 }

@@ -19,7 +19,7 @@ pub proof fn full_size_is_bounded(previous_size: Int, shared: Int, ending_size: 
 
 // A record is read as it was written, whatever is around it.
 pub proof fn reads_back(records: [u8], start: Int, shared: Int, ending: [u8]) {
-  require 0 <= shared <= Size.max_items(), ending.size <= Size.max_items()
+  require 0 <= shared <= max_items, ending.size <= max_items
   require appears_at(records, encoding(shared, ending), start)
 
   claim parse(records, start)

@@ -11,7 +11,7 @@ spec fn are_sizes_of(entries: [[u8]], sizes: [RecordSizes]) -> Bool {
 }
 
 spec fn sizes_of(entries: [[u8]]) -> [RecordSizes] {
-  require every entry in entries { entry.size <= Size.max_items() }
+  require every entry in entries { entry.size <= max_items }
 
   claim are_sizes_of(entries, result)
 

@@ -51,7 +51,7 @@ proof fn total_grows(entries: [[u8]], is_restart: [Bool], fewer: Int, count: Int
 proof fn none_is_smaller(entries: [[u8]], best: [Bool], other: [Bool], limit: Int) {
   require is_smallest(entries, best, limit),
     respects(entries, other, limit),
-    other.size <= Size.max_items()
+    other.size <= max_items
 
   claim best.size == entries.size
   claim total_size(entries, best, entries.size) <= total_size(entries, other, entries.size)
