@@ -56,6 +56,8 @@ proof fn range_is_exact(entries: [[u8]], prefix: [u8], start: Int, end: Int) {
       if i >= end {
         // That entry lies between the prefix and this match.
         all_in_order(entries, end, i)
+
+        // So it matches, which the entry at `end` doesn't.
         matches_are_adjacent(prefix, entries[end], entries[i])
       }
     } else if start <= i < end {
